@@ -1,0 +1,17 @@
+fn empty_track(animal: Name) -> Frozen<Track> {
+  Frozen.of(Track { animal, rate: 1000, frames: [] })
+}
+
+test "a group has room for a thousand animals" {
+  var groups = Groups {}
+  for number in 0..1000 { groups.add("control", empty_track("m{number}")) }
+  expect groups.add("control", empty_track("extra")) fails :group_full
+  groups.add("treated", empty_track("extra"))
+}
+
+test "there is room for a thousand groups" {
+  var groups = Groups {}
+  for number in 0..1000 { groups.add("g{number}", empty_track("m1")) }
+  expect groups.add("extra", empty_track("m1")) fails :too_many_groups
+  groups.add("g0", empty_track("m2"))
+}

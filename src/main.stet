@@ -1,0 +1,29 @@
+// mousetrack --listen HOST:PORT
+//
+// Measures recorded mouse tracks. README.md describes the protocol.
+import cli
+import net
+import tasks
+import server/listener
+import ./library { Library }
+import ./talk
+
+data Options is cli.Cli {
+  listen: net.Address,  // where analysis tools connect
+}
+
+// The exit code is 2 for a bad option, and 1 for any other failure.
+fn main() {
+  Options { listen: address } = cli.read<Options>("mousetrack")
+  with Library = library.new() {
+    has_listened = listener.serve(
+      address.host,
+      address.port,
+      talk.options,
+      port => Console.line("listening on {address.line_with_port(port)}"),
+      connection => talk.handle_connection(edit connection),
+      talk.send_goodbye,
+    )
+    if not has_listened { tasks.quit(1) }
+  }
+}

@@ -1,0 +1,99 @@
+// These tests run the real main on a simulated network and clock.
+import json
+import tasks
+import server/scenarios { checkpoint, send_sigterm, write_bytes }
+
+fn with_server(scenario: fn()) {
+  scenarios.run(main, settings: ["--listen", "127.0.0.1:8090"], scenario)
+}
+
+// Sends lines together on the named connection, and returns the lines that come back.
+fn send_all(connection: Str, lines: [Text]) -> List<Text> {
+  text = lines.map(line => line + "\n").join("")
+  write_bytes(connection, text, 1s).bytes().utf8_lossy().lines().map(line => Text(line))
+}
+
+// Sends a request that has one reply, and returns that.
+fn send(connection: Str, line: Str) -> Text {
+  [reply] = send_all(connection, [line]) else panic("expected one reply to {line}")
+  reply
+}
+
+fn error_of(reply: Str) -> Text? {
+  json.parse(reply).at("error").opt_text().map(word => Text(word))
+}
+
+fn request(id: Int, call: Str, fields: Str) -> Text {
+  "\{\"id\":{id},\"call\":\"{call}\",{fields}}"
+}
+
+// A request to upload a track of one frame a second to the group "control".
+fn upload(animal: Str, frames: Str) -> Text {
+  request(1, "upload", `"group":"control","fps":1,` + "\"animal\":\"{animal}\",\"frames\":{frames}")
+}
+
+// ## Tracks
+
+test "a track is uploaded once" with scenarios {
+  with_server(() => {
+    expect send("a", upload("m1", "[[0,0],null,[1.5,-2]]")) == `{"id":1,"done":{"frames":3}}`
+    expect error_of(send("b", upload("m1", "[]"))) == "track_exists"
+  })
+}
+
+test "of tools that upload the same animal at once, just one succeeds" with scenarios {
+  with_server(() => {
+    replies =
+      simulate(only: [], () => tasks.map_index(3, i => send("tool-{i}", upload("m1", "[]"))))
+    expect replies.count(reply => error_of(reply) is none) == 1
+    expect replies.count(reply => error_of(reply) == "track_exists") == 2
+  })
+}
+
+// ## Connections
+
+test "an invalid request is refused, and the connection carries on" with scenarios {
+  with_server(() => {
+    invalid = [
+      upload("m1", "[[0,1000001]]"),
+      upload("m1", `[[0,"NaN"]]`),
+      upload("m1", "[[0]]"),
+      upload("", "[]"),
+      upload("m1", `[],"color":"brown"`),
+      request(1, "upload", `"group":"control","animal":"m1","fps":0,"frames":[]`),
+      `{"id":1,"call":"dance"}`,
+      `{"id":1}`,
+    ]
+    for line in invalid {
+      expect send("a", line).starts_with(`{"id":1,"error":"invalid",`)
+    }
+
+    expect error_of(send("a", upload("m1", "[]"))) is none
+  })
+}
+
+test "a line that isn't a request closes the connection" with scenarios {
+  with_server(() => {
+    line = each("hello", "", "[1]", `{"call":"upload"}`, `{"id":"one"}`)
+    reply = write_bytes("a", "{line}\n{upload("m1", "[]")}\n", 1s)
+    expect error_of(reply.bytes().utf8_lossy()) == "not_a_request"
+    expect reply.is_closed()
+  })
+}
+
+test "a line that's too long closes the connection" with scenarios {
+  with_server(() => {
+    expect error_of(send("a", " ".repeat((1 << 20) + 1))) == "line_too_long"
+  })
+}
+
+test "a shutdown doesn't wait for an idle client" with scenarios {
+  with_server(() => {
+    _ = send("a", upload("m1", "[]"))
+    since = checkpoint()
+    send_sigterm()
+    expect since.exit_codes() == [0]
+    expect checkpoint().at - since.at < 1000
+    expect send_all("a", []).map(reply => error_of(reply)) == ["shutting_down"]
+  })
+}

@@ -1,0 +1,7 @@
+// Why a request wasn't carried out. A client gets the case's name and its message.
+pub table Refusal | message: Str {
+  track_exists    | "the group already has a track for that animal"
+  too_many_groups | "the server has no room for another group"
+  group_full      | "the group has no room for another animal"
+  out_of_memory   | "the server is short of memory"
+}

@@ -1,0 +1,25 @@
+// What a client may send. Each line is a JSON object with an `id`, a `call` and that call's fields.
+import format
+import json { Json }
+import ./track { Name }
+import ./units { FramesPerSecond, Position }
+
+pub data Upload { group: Name, animal: Name, fps: FramesPerSecond, frames: List<Position?> }
+
+pub type Call = upload(Upload)
+Call is Json { tag = :member("call") }
+
+pub type Line = request(id: Int, call: Call) | invalid(id: Int, why: Text) | not_a_request
+
+data Request is Json { id: Int, call: format.Flat<Call> }
+data Envelope is Json { id: Int }
+
+// An unknown field is an error, since skipping a misspelled one would measure the wrong thing.
+pub fn parse(line: [u8]) -> Line {
+  request = json.decode_strict<Request>(line) catch e {
+    envelope = json.decode<Envelope>(line) catch _ { return :not_a_request }
+    return :invalid(envelope.id, e.public_message())
+  }
+
+  :request(request.id, request.call.value)
+}

@@ -1,0 +1,15 @@
+// One animal's recording.
+import ./geometry { Point }
+
+pub const max_frames = 10_000_000  // Over 90 hours at 30 frames a second.
+
+// The name of a group or of an animal.
+pub type Name = Text where 1 <= it.size <= 100, "must be 1 to 100 bytes long"
+
+// Frames in a thousand seconds, so that a rate such as 29.97 a second is exact.
+pub type Millihertz = Int where 1 <= it <= 10_000_000
+
+// A frame is none where tracking was lost.
+pub type Frames = List<Point?> where it.size <= max_frames
+
+pub data Track { animal: Name, rate: Millihertz, frames: Frames }

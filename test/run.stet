@@ -1,0 +1,20 @@
+// Tries the built server on real sockets. PROGRAM is its path, and PORT is a free port.
+import exec
+import net
+import settings
+
+fn main() {
+  program = Env.get("PROGRAM") else panic("PROGRAM isn't set")
+  port = settings.port("PORT") else panic("PORT isn't set")
+  command = exec.any_program(program, ["--listen", "127.0.0.1:{port}"])
+  :started(server) = exec.start(command, exec.Start { output: :pipe, error: :inherit })
+    else panic("the server didn't start")
+  if Exec.stream(server, :output)?.next() is none { panic("the server didn't start") }
+
+  client = net.connect("127.0.0.1", port)
+  client.add(`{"id":1,"call":"upload","group":"g","animal":"m1","fps":30,"frames":[null]}` + "\n")
+  reply = (client.next() else []).utf8_lossy()
+  if reply.trim() != `{"id":1,"done":{"frames":1}}` { panic("unexpected reply: {reply}") }
+
+  if exec.stop(server, :term, 10s) is not :exited(0) { panic("the server didn't stop cleanly") }
+}
