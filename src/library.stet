@@ -27,3 +27,20 @@ fn add_to_group(edit tracks: Tracks, track: Frozen<Track>) {
   if tracks.size >= max_animals_in_group { fail Refusal.group_full }
   tracks.insert(tracks.count(other => other.animal < track.animal), track)
 }
+
+// A group ends with its last track.
+pub fn Groups.remove(edit self, group: Name, animal: Name) {
+  edit tracks = @tracks.get_to_edit(group) else fail Refusal.no_such_group
+  at = tracks.find_where(track => track.animal == animal) else fail Refusal.no_such_animal
+  _ = tracks.remove(at)
+  if tracks.is_empty() { @tracks.remove(group) }
+}
+
+pub fn Groups.names(self) -> List<Text> { @tracks.keys().sorted() }
+
+// Returns one animal's track, or the whole group's. Later changes don't affect the result.
+pub fn Groups.select(self, group: Name, animal: Name?) -> Tracks {
+  tracks = @tracks.get(group) else fail Refusal.no_such_group
+  name = animal else return tracks
+  [tracks.first_where(track => track.animal == name) else fail Refusal.no_such_animal]
+}

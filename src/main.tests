@@ -50,6 +50,28 @@ test "of tools that upload the same animal at once, just one succeeds" with scen
   })
 }
 
+fn remove(animal: Str) -> Text {
+  request(1, "remove", `"group":"control",` + "\"animal\":\"{animal}\"")
+}
+
+test "every connection sees the tracks, in order of name, until they're removed" with scenarios {
+  with_server(() => {
+    list_groups = `{"id":2,"call":"groups"}`
+    list_tracks = request(3, "tracks", `"group":"control"`)
+    _ = send_all("a", [upload("m2", "[null]"), upload("m1", "[]")])
+    expect send("b", list_groups) == `{"id":2,"done":{"groups":["control"]}}`
+    expect send("b", list_tracks)
+      == `{"id":3,"done":{"tracks":[`
+        + `{"animal":"m1","fps":1.000,"frames":0},{"animal":"m2","fps":1.000,"frames":1}]}}`
+
+    expect send("b", remove("m1")) == `{"id":1,"done":{}}`
+    expect error_of(send("b", remove("m1"))) == "no_such_animal"
+    expect error_of(send("b", remove("m2"))) is none
+    expect error_of(send("a", list_tracks)) == "no_such_group"
+    expect send("a", list_groups) == `{"id":2,"done":{"groups":[]}}`
+  })
+}
+
 // ## Connections
 
 test "an invalid request is refused, and the connection carries on" with scenarios {

@@ -1,5 +1,7 @@
 // Why a request wasn't carried out. A client gets the case's name and its message.
 pub table Refusal | message: Str {
+  no_such_group   | "there is no group of that name"
+  no_such_animal  | "the group has no track for that animal"
   track_exists    | "the group already has a track for that animal"
   too_many_groups | "the server has no room for another group"
   group_full      | "the group has no room for another animal"

@@ -1,13 +1,28 @@
 // What the server sends. Each reply is one line, which holds a JSON object.
 import json { Json }
 import ./refusal { Refusal }
+import ./track { Track }
 
 data Done<T> { id: Int, done: T }
 
 Done<T: Json> is Json
 data Failed is Json { id: Int?, error: Text, message: Text }
 
+type Thousandths = Decimal(3)
+
+pub data Nothing is Json {}
 pub data Uploaded is Json { frames: Int }
+pub data GroupList is Json { groups: List<Text> }
+pub data TrackList is Json { tracks: List<TrackSummary> }
+pub data TrackSummary is Json { animal: Text, fps: Thousandths, frames: Int }
+
+pub fn summary(track: Track) -> TrackSummary {
+  TrackSummary {
+    animal: track.animal,
+    fps: Thousandths.units(track.rate),
+    frames: track.frames.size,
+  }
+}
 
 fn line<T: Json>(reply: T) -> Text { json.encode(reply) + "\n" }
 

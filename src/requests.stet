@@ -5,8 +5,11 @@ import ./track { Name }
 import ./units { FramesPerSecond, Position }
 
 pub data Upload { group: Name, animal: Name, fps: FramesPerSecond, frames: List<Position?> }
+pub data OfGroup { group: Name }
+pub data OfAnimal { group: Name, animal: Name }
 
-pub type Call = upload(Upload)
+pub type Call = upload(Upload) | groups | tracks(OfGroup) | remove(OfAnimal)
+
 Call is Json { tag = :member("call") }
 
 pub type Line = request(id: Int, call: Call) | invalid(id: Int, why: Text) | not_a_request

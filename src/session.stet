@@ -12,6 +12,20 @@ import ./units
 pub fn answer(id: Int, call: Call) -> Text fails Refusal {
   match call {
     :upload(upload) => replies.done(id, store(upload))
+    :groups => {
+      names = shared_state.read(Library, groups => groups.names())
+      replies.done(id, replies.GroupList { groups: names })
+    }
+    :tracks(of) => {
+      tracks = shared_state.read(Library, groups => groups.select(of.group, none))
+      replies.done(id, replies.TrackList {
+        tracks: tracks.map(track => replies.summary(track.value)),
+      })
+    }
+    :remove(of) => {
+      shared_state.change(Library, (groups, _) => groups.remove(of.group, of.animal))
+      replies.done(id, replies.Nothing {})
+    }
   }
 }
 
