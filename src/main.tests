@@ -36,7 +36,8 @@ fn upload(animal: Str, frames: Str) -> Text {
 
 test "a track is uploaded once" with scenarios {
   with_server(() => {
-    expect send("a", upload("m1", "[[0,0],null,[1.5,-2]]")) == `{"id":1,"done":{"frames":3}}`
+    expect send("a", upload("m1", "[[0,0],null,[1.5,-2]]"))
+      == `{"id":1,"done":{"frames":3,"stored":true}}`
     expect error_of(send("b", upload("m1", "[]"))) == "track_exists"
   })
 }
@@ -47,6 +48,41 @@ test "of tools that upload the same animal at once, just one succeeds" with scen
       simulate(only: [], () => tasks.map_index(3, i => send("tool-{i}", upload("m1", "[]"))))
     expect replies.count(reply => error_of(reply) is none) == 1
     expect replies.count(reply => error_of(reply) == "track_exists") == 2
+  })
+}
+
+// A request to upload part of a track of four frames.
+fn piece(animal: Str, start: Int, frames: Str) -> Text {
+  upload(animal, "{frames},\"start\":{start},\"frame_count\":4")
+}
+
+test "a track is stored when its last piece arrives, and not before" with scenarios {
+  with_server(() => {
+    list_tracks = request(2, "tracks", `"group":"control"`)
+    expect send("a", piece("m1", 0, "[[0,0],null]"))
+      == `{"id":1,"done":{"frames":2,"stored":false}}`
+    expect error_of(send("a", list_tracks)) == "no_such_group"
+    expect send("a", piece("m1", 2, "[[1,1],null]")) == `{"id":1,"done":{"frames":4,"stored":true}}`
+    expect send("b", list_tracks).contains(`{"animal":"m1","fps":1.000,"frames":4}`)
+  })
+}
+
+test "a piece that doesn't fit is refused, and the upload can go on" with scenarios {
+  with_server(() => {
+    _ = send("a", piece("m1", 0, "[null,null]"))
+    expect error_of(send("a", piece("m1", 1, "[null]"))) == "out_of_order"
+    expect error_of(send("a", piece("m1", 3, "[null]"))) == "out_of_order"
+    expect error_of(send("a", piece("m2", 2, "[null]"))) == "out_of_order"
+    expect error_of(send("b", piece("m1", 2, "[null]"))) == "out_of_order"
+    expect error_of(send("a", piece("m1", 2, "[null,null,null]"))) == "too_many_frames"
+    expect send("a", piece("m1", 2, "[null,null]")).contains(`"stored":true`)
+  })
+}
+
+test "starting another track abandons an unfinished one" with scenarios {
+  with_server(() => {
+    _ = send_all("a", [piece("m1", 0, "[null,null]"), piece("m2", 0, "[null,null]")])
+    expect error_of(send("a", piece("m1", 2, "[null,null]"))) == "out_of_order"
   })
 }
 

@@ -3,6 +3,8 @@ pub table Refusal | message: Str {
   no_such_group   | "there is no group of that name"
   no_such_animal  | "the group has no track for that animal"
   track_exists    | "the group already has a track for that animal"
+  out_of_order    | "that piece doesn't continue this connection's upload"
+  too_many_frames | "the frames go past frame_count"
   too_many_groups | "the server has no room for another group"
   group_full      | "the group has no room for another animal"
   out_of_memory   | "the server is short of memory"

@@ -1,14 +1,23 @@
 // What a client may send. Each line is a JSON object with an `id`, a `call` and that call's fields.
 import format
 import json { Json }
-import ./track { Name }
+import ./track { FrameCount, Name }
 import ./units { FramesPerSecond, Position }
 
-pub data Upload { group: Name, animal: Name, fps: FramesPerSecond, frames: List<Position?> }
+// Some of a track's frames. Without `start` and `frame_count`, it's all of them.
+pub data Piece {
+  group: Name,
+  animal: Name,
+  fps: FramesPerSecond,
+  frames: List<Position?>,
+  start: FrameCount = 0,
+  frame_count: FrameCount?,
+}
+
 pub data OfGroup { group: Name }
 pub data OfAnimal { group: Name, animal: Name }
 
-pub type Call = upload(Upload) | groups | tracks(OfGroup) | remove(OfAnimal)
+pub type Call = upload(Piece) | groups | tracks(OfGroup) | remove(OfAnimal)
 
 Call is Json { tag = :member("call") }
 

@@ -4,7 +4,7 @@ import tasks
 import server/listener
 import ./replies
 import ./requests
-import ./session
+import ./session { Session }
 
 const max_line_size = 1 << 20
 
@@ -15,6 +15,7 @@ pub const options: listener.Options = listener.Options {
 }
 
 pub fn handle_connection(edit connection: listener.Connection) {
+  var session = Session.new()
   loop {
     connection.mark_idle()
     reply = match requests.parse(connection.read_line(max_line_size)) {

@@ -9,6 +9,8 @@ pub type Name = Text where 1 <= it.size <= 100, "must be 1 to 100 bytes long"
 // Frames in a thousand seconds, so that a rate such as 29.97 a second is exact.
 pub type Millihertz = Int where 1 <= it <= 10_000_000
 
+pub type FrameCount = Int where 0 <= it <= max_frames
+
 // A frame is none where tracking was lost.
 pub type Frames = List<Point?> where it.size <= max_frames
 

@@ -14,7 +14,9 @@ fn main() {
   client = net.connect("127.0.0.1", port)
   client.add(`{"id":1,"call":"upload","group":"g","animal":"m1","fps":30,"frames":[null]}` + "\n")
   reply = (client.next() else []).utf8_lossy()
-  if reply.trim() != `{"id":1,"done":{"frames":1}}` { panic("unexpected reply: {reply}") }
+  if reply.trim() != `{"id":1,"done":{"frames":1,"stored":true}}` {
+    panic("unexpected reply: {reply}")
+  }
 
   if exec.stop(server, :term, 10s) is not :exited(0) { panic("the server didn't stop cleanly") }
 }

@@ -1,0 +1,35 @@
+// A track that's arriving in pieces, since a long one doesn't fit in a line.
+import ./geometry { Point }
+import ./refusal { Refusal }
+import ./track { FrameCount, Millihertz, Name, Track }
+
+// Every piece repeats this, so that it can't be added to the wrong track.
+pub data Header { group: Name, animal: Name, rate: Millihertz, frame_count: FrameCount }
+
+pub type Upload { pub readonly header: Header, pub readonly frames: List<Point?> = [] }
+  claim @frames.size <= @header.frame_count
+
+pub fn Upload.new(header: Header) -> Upload { Upload { header } }
+
+// `start` is the number of the piece's first frame.
+pub fn Upload.add(edit self, header: Header, start: Int, piece: [Point?]) {
+  // A missing or repeated piece would shift the time of every later frame.
+  claim succeeds
+    == (header == old @header
+      and start == old @frames.size
+      and start + piece.size <= header.frame_count)
+  claim @frames == if succeeds { old @frames + piece } else { old @frames }
+
+  if header != @header or start != @frames.size { fail Refusal.out_of_order }
+  if piece.size > header.frame_count - start { fail Refusal.too_many_frames }
+  @frames.extend(piece)
+}
+
+pub fn Upload.is_complete(self) -> Bool { @frames.size == @header.frame_count }
+
+pub fn Upload.into_track(take self) -> Track {
+  // Nobody measures half a track.
+  proved require @is_complete()
+
+  Track { animal: @header.animal, rate: @header.rate, frames: @frames }
+}
