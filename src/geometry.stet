@@ -4,3 +4,24 @@ pub const max_coordinate = 1_000_000_000  // A kilometer. A squared distance sti
 
 pub type Coordinate = i32 where -max_coordinate <= it <= max_coordinate
 pub data Point { x: Coordinate, y: Coordinate }
+pub type Length = Int where 0 <= it <= max_coordinate
+
+pub fn squared_distance(a: Point, b: Point) -> Int {
+  dx = Int(b.x) - a.x
+  dy = Int(b.y) - a.y
+  dx * dx + dy * dy
+}
+
+// Rounded to the nearest micrometer.
+pub fn distance(a: Point, b: Point) -> Int {
+  claim 0 <= result <= 3 * max_coordinate
+  claim result == 0 or (2 * result - 1) * (2 * result - 1) < 4 * squared_distance(a, b)
+  claim 4 * squared_distance(a, b) < (2 * result + 1) * (2 * result + 1)
+
+  squared = squared_distance(a, b)
+  root = squared.isqrt()
+  if squared - root * root > root { root + 1 } else { root }
+}
+
+expect distance(Point { x: 1, y: 1 }, Point { x: -2, y: 5 }) == 5
+expect distance(Point { x: 0, y: 0 }, Point { x: 2, y: 2 }) == 3
