@@ -5,6 +5,9 @@ pub table Refusal | message: Str {
   track_exists    | "the group already has a track for that animal"
   out_of_order    | "that piece doesn't continue this connection's upload"
   too_many_frames | "the frames go past frame_count"
+  not_a_zone      | "only a circle, a rectangle or a polygon has a wall"
+  backward_window | "the window ends before it starts"
+  too_complex     | "the condition has too many parts"
   too_many_groups | "the server has no room for another group"
   group_full      | "the group has no room for another animal"
   out_of_memory   | "the server is short of memory"

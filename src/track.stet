@@ -15,3 +15,13 @@ pub type FrameCount = Int where 0 <= it <= max_frames
 pub type Frames = List<Point?> where it.size <= max_frames
 
 pub data Track { animal: Name, rate: Millihertz, frames: Frames }
+
+// How far the mouse went to reach this frame from the one before, in micrometers.
+pub fn step_length(frames: [Point?], at: Size) -> Int? {
+  require at < frames.size
+  claim (result is none) == (at == 0 or frames[at - 1] is none or frames[at] is none)
+  claim if result is some(length) { 0 <= length <= 3 * geometry.max_coordinate }
+
+  if at == 0 { return none }
+  geometry.distance(try frames[at - 1], try frames[at])
+}

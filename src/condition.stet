@@ -1,0 +1,120 @@
+// What a handle stands for: a question that can be asked of each frame of any track.
+//
+// A condition never changes, and it shares ownership of its parts. That's why releasing a handle
+// can't affect anything that was made from it.
+import ./geometry { Length, Point }
+import ./refusal { Refusal }
+import ./track { Track, step_length }
+import ./verdict { Verdict }
+import ./zone { Zone }
+
+// This bounds the work for each frame, which could otherwise double with every new handle.
+const max_size = 1000
+
+pub type Milliseconds = Int where 0 <= it <= 10_000_000_000
+pub type Speed = Length  // in micrometers a second
+
+type Rule =
+  | in_zone(Frozen<Zone>)
+  | near_wall(Frozen<Zone>, within: Length)
+  | window(from: Milliseconds, to: Milliseconds)
+  | still(below: Speed)
+  | opposite(Condition)
+  | both(Condition, Condition)
+  | either(Condition, Condition)
+
+// `size` counts a part each time that it's used, and a polygon once for each corner.
+pub type Condition { rule: Frozen<Rule>, size: Int where 1 <= it <= max_size }
+
+// ## Making conditions
+
+fn make(take rule: Rule, size: Int) -> Condition {
+  if size > max_size { fail Refusal.too_complex }
+  Condition { rule: Frozen.of(rule), size }
+}
+
+pub fn in_zone(take zone: Zone) -> Condition {
+  size = if zone is :polygon(corners) { corners.size } else { 1 }
+  make(:in_zone(Frozen.of(zone)), size)
+}
+
+pub fn Condition.near_wall(self, within: Length) -> Condition {
+  :in_zone(zone) = @rule.value else fail Refusal.not_a_zone
+  make(:near_wall(zone, within), @size)
+}
+
+pub fn window(from: Milliseconds, to: Milliseconds) -> Condition {
+  if to < from { fail Refusal.backward_window }
+  make(:window(from, to), 1)
+}
+
+pub fn still(below: Speed) -> Condition { make(:still(below), 1) }
+
+pub fn Condition.opposite(self) -> Condition { make(:opposite(self), @size + 1) }
+
+pub fn Condition.both(self, other: Condition) -> Condition {
+  make(:both(self, other), @size + other.size + 1)
+}
+
+pub fn Condition.either(self, other: Condition) -> Condition {
+  make(:either(self, other), @size + other.size + 1)
+}
+
+// ## Judging a track
+
+spec fn lost_frames_are_unknown(frames: [Point?], verdicts: [Verdict]) -> Bool {
+  verdicts.size == frames.size and every at in 0..frames.size {
+    if frames[at] is none { verdicts[at] == :unknown }
+  }
+}
+
+// Returns a verdict for each frame.
+pub fn Condition.judge(self, track: Track) -> List<Verdict> {
+  claim lost_frames_are_unknown(track.frames, result)
+
+  match @rule.value {
+    :in_zone(zone) => judge_positions(track, (_, point) => zone.value.contains(point))
+    :near_wall(zone, within) =>
+      judge_positions(track, (_, point) => zone.value.is_near_outline(point, within))
+    :window(from, to) =>
+      judge_positions(track, (at, _) => from * track.rate <= at * 1_000_000 < to * track.rate)
+    :still(below) => judge_stillness(track, below)
+    :opposite(part) => part.judge(track).map(each => verdict.opposite(each))
+    :both(a, b) => {
+      (first, second) = judge_pair(a, b, track)
+      List.filled_by(first.size, at => verdict.both(first[at], second[at]))
+    }
+    :either(a, b) => {
+      (first, second) = judge_pair(a, b, track)
+      List.filled_by(first.size, at => verdict.either(first[at], second[at]))
+    }
+  }
+}
+
+// The larger goes first, so that only about ten lists are ever held at once, however deeply
+// conditions are nested.
+fn judge_pair(a: Condition, b: Condition, track: Track) -> (List<Verdict>, List<Verdict>) {
+  claim lost_frames_are_unknown(track.frames, result.0)
+  claim lost_frames_are_unknown(track.frames, result.1)
+
+  if a.size >= b.size { (a.judge(track), b.judge(track)) } else { (b.judge(track), a.judge(track)) }
+}
+
+inline fn judge_positions(track: Track, holds: fn(Size, Point) -> Bool) -> List<Verdict> {
+  List.filled_by(track.frames.size, at => {
+    if track.frames[at] is some(point) { Verdict.of(holds(at, point)) } else { Verdict.unknown }
+  })
+}
+
+fn judge_stillness(track: Track, below: Speed) -> List<Verdict> {
+  // Whether the mouse is still is known only at a tracked frame that follows another.
+  claim result.size == track.frames.size and every at in 0..result.size {
+    (result[at] == :unknown)
+      == (at == 0 or track.frames[at - 1] is none or track.frames[at] is none)
+  }
+
+  List.filled_by(track.frames.size, at => {
+    length = step_length(track.frames, at) else return Verdict.unknown
+    Verdict.of(length * track.rate < below * 1000)
+  })
+}

@@ -1,0 +1,31 @@
+// What's known about a condition at one frame.
+pub type Verdict = inside | outside | unknown
+
+pub fn Verdict.of(holds: Bool) -> Verdict {
+  if holds { :inside } else { :outside }
+}
+
+pub table opposite(verdict: Verdict) -> Verdict {
+  :inside  => :outside
+  :outside => :inside
+  :unknown => :unknown
+}
+
+// An unknown side leaves the answer unknown, unless the other side settles it.
+pub table both(a: Verdict, b: Verdict) -> Verdict {
+  :inside  | :inside  => :inside
+  :outside | _        => :outside
+  _        | :outside => :outside
+  _        | _        => :unknown
+}
+
+pub table either(a: Verdict, b: Verdict) -> Verdict {
+  :outside | :outside => :outside
+  :inside  | _        => :inside
+  _        | :inside  => :inside
+  _        | _        => :unknown
+}
+
+// The order of two conditions doesn't matter, and "not both" is "one or the other isn't".
+claim every a: Verdict, b: Verdict { both(a, b) == both(b, a) and either(a, b) == either(b, a) }
+claim every a: Verdict, b: Verdict { opposite(both(a, b)) == either(opposite(a), opposite(b)) }
