@@ -2,6 +2,7 @@
 //
 // A condition never changes, and it shares ownership of its parts. That's why releasing a handle
 // can't affect anything that was made from it.
+import ./bouts { keep_bouts }
 import ./geometry { Length, Point }
 import ./refusal { Refusal }
 import ./track { Track, step_length }
@@ -19,6 +20,7 @@ type Rule =
   | near_wall(Frozen<Zone>, within: Length)
   | window(from: Milliseconds, to: Milliseconds)
   | still(below: Speed)
+  | bouts(Condition, at_least: Milliseconds)
   | opposite(Condition)
   | both(Condition, Condition)
   | either(Condition, Condition)
@@ -50,6 +52,10 @@ pub fn window(from: Milliseconds, to: Milliseconds) -> Condition {
 
 pub fn still(below: Speed) -> Condition { make(:still(below), 1) }
 
+pub fn Condition.bouts(self, at_least: Milliseconds) -> Condition {
+  make(:bouts(self, at_least), @size + 1)
+}
+
 pub fn Condition.opposite(self) -> Condition { make(:opposite(self), @size + 1) }
 
 pub fn Condition.both(self, other: Condition) -> Condition {
@@ -79,6 +85,11 @@ pub fn Condition.judge(self, track: Track) -> List<Verdict> {
     :window(from, to) =>
       judge_positions(track, (at, _) => from * track.rate <= at * 1_000_000 < to * track.rate)
     :still(below) => judge_stillness(track, below)
+    :bouts(part, at_least) => {
+      var verdicts = part.judge(track)
+      keep_bouts(edit verdicts, (at_least * track.rate).ceil_div(1_000_000))
+      verdicts
+    }
     :opposite(part) => part.judge(track).map(each => verdict.opposite(each))
     :both(a, b) => {
       (first, second) = judge_pair(a, b, track)

@@ -33,6 +33,13 @@ test "a mouse that's found where it was lost isn't known to have been still" {
   expect still(1000).opposite().draw("55??55") == "?.???."
 }
 
+test "a bout lasts at least as long as was asked" {
+  moving = still(1000).opposite()
+  expect moving.bouts(2000).draw("0011234466") == "?...###..."
+  expect moving.bouts(3000).draw("0011234466") == "?...###..."
+  expect moving.bouts(3001).draw("0011234466") == "?........."
+}
+
 test "one side of a combination can settle a tracked frame whose speed is unknown" {
   expect still(1000).both(nest()).draw("11?99?1") == "?#?..??"
   expect still(1000).either(nest()).draw("11?99?1") == "##??#?#"

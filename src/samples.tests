@@ -22,3 +22,11 @@ pub fn drawn(verdicts: [Verdict]) -> Text {
     })
     .join("")
 }
+
+pub fn verdicts_of(drawing: Str) -> List<Verdict> {
+  drawing.bytes.map(mark => match mark {
+    '#' => Verdict.inside
+    '.' => Verdict.outside
+    else => Verdict.unknown
+  })
+}
