@@ -77,7 +77,9 @@ spec fn lost_frames_are_unknown(frames: [Point?], verdicts: [Verdict]) -> Bool {
 // Returns a verdict for each frame.
 pub fn Condition.judge(self, track: Track) -> List<Verdict> {
   claim lost_frames_are_unknown(track.frames, result)
+  claim terminates
 
+  // allow(deep-input): a part is smaller than its whole, so `max_size` limits the depth.
   match @rule.value {
     :in_zone(zone) => judge_positions(track, (_, point) => zone.value.contains(point))
     :near_wall(zone, within) =>

@@ -108,6 +108,45 @@ test "every connection sees the tracks, in order of name, until they're removed"
   })
 }
 
+// ## Handles
+
+// Makes a condition, and returns its handle.
+fn create(connection: Str, call: Str, fields: Str) -> Int {
+  json.parse(send(connection, request(1, call, fields))).at("done").at("handle").int()
+}
+
+fn release(handle: Int) -> Text { request(1, "release", "\"handle\":{handle}") }
+
+test "a handle belongs to its connection, until it's released" with scenarios {
+  with_server(() => {
+    expect create("a", "still", `"speed":1`) == 1
+    expect error_of(send("b", request(1, "not", `"of":1`))) == "no_such_handle"
+    expect error_of(send("b", release(1))) == "no_such_handle"
+    expect create("a", "not", `"of":1`) == 2
+
+    expect send("a", release(1)) == `{"id":1,"done":{}}`
+    expect error_of(send("a", release(1))) == "no_such_handle"
+    expect error_of(send("a", request(1, "all", `"of":[2,1]`))) == "no_such_handle"
+    expect create("a", "all", `"of":[2,2]`) == 3
+  })
+}
+
+test "a condition that makes no sense is refused" with scenarios {
+  with_server(() => {
+    expect create("a", "window", `"from":0,"to":60`) == 1
+    corners = List.filled(1001, "[0,0]").join(",")
+    cases = [
+      (request(1, "near_wall", `"of":1,"within":5`), "not_a_zone"),
+      (request(1, "window", `"from":2,"to":1`), "backward_window"),
+      (request(1, "polygon", "\"corners\":[{corners}]"), "too_complex"),
+      (request(1, "polygon", `"corners":[[0,0],[1,1]]`), "invalid"),
+      (request(1, "circle", `"center":[0,0],"radius":-1`), "invalid"),
+      (request(1, "any", `"of":[]`), "invalid"),
+    ]
+    for (line, error) in cases { expect error_of(send("a", line)) == error }
+  })
+}
+
 // ## Connections
 
 test "an invalid request is refused, and the connection carries on" with scenarios {

@@ -11,6 +11,7 @@ data Failed is Json { id: Int?, error: Text, message: Text }
 type Thousandths = Decimal(3)
 
 pub data Nothing is Json {}
+pub data Created is Json { handle: Int }
 pub data Uploaded is Json { frames: Int, stored: Bool }
 pub data GroupList is Json { groups: List<Text> }
 pub data TrackList is Json { tracks: List<TrackSummary> }

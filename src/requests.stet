@@ -1,8 +1,9 @@
 // What a client may send. Each line is a JSON object with an `id`, a `call` and that call's fields.
 import format
 import json { Json }
+import ./handles { Handle }
 import ./track { FrameCount, Name }
-import ./units { FramesPerSecond, Position }
+import ./units { FramesPerSecond, Magnitude, Position, Seconds }
 
 // Some of a track's frames. Without `start` and `frame_count`, it's all of them.
 pub data Piece {
@@ -17,9 +18,39 @@ pub data Piece {
 pub data OfGroup { group: Name }
 pub data OfAnimal { group: Name, animal: Name }
 
-pub type Call = upload(Piece) | groups | tracks(OfGroup) | remove(OfAnimal)
+pub data Circle { center: Position, radius: Magnitude }
+pub data Rectangle { from: Position, to: Position }
+pub data Polygon { corners: List<Position> where it.size >= 3 }
+pub data NearWall { of: Handle, within: Magnitude }
+pub data Window { from: Seconds, to: Seconds }
+pub data SpeedLimit { speed: Magnitude }
+pub data Bouts { of: Handle, at_least: Seconds }
+pub data OfOne { of: Handle }
+pub data OfSeveral { of: List<Handle> where it.size >= 1 }
+pub data Release { handle: Handle }
 
-Call is Json { tag = :member("call") }
+pub type Call =
+  | upload(Piece)
+  | groups
+  | tracks(OfGroup)
+  | remove(OfAnimal)
+  | circle(Circle)
+  | rectangle(Rectangle)
+  | polygon(Polygon)
+  | near_wall(NearWall)
+  | window(Window)
+  | still(SpeedLimit)
+  | moving(SpeedLimit)
+  | bouts(Bouts)
+  | opposite(OfOne)
+  | all(OfSeveral)
+  | any(OfSeveral)
+  | release(Release)
+
+Call is Json {
+  tag = :member("call")
+  opposite as "not"
+}
 
 pub type Line = request(id: Int, call: Call) | invalid(id: Int, why: Text) | not_a_request
 

@@ -1,15 +1,18 @@
 // Carries out a connection's requests.
 import shared_state
 import server/config
+import ./condition { Condition }
+import ./handles { Handle, Handles }
 import ./library { Library }
 import ./refusal { Refusal }
 import ./replies
 import ./requests { Call, Piece }
 import ./units
 import ./upload { Header, Upload }
+import ./zone
 
 // What belongs to one connection, and ends with it.
-pub type Session { upload: Upload? = none }
+pub type Session { handles: Handles = Handles.new(), upload: Upload? = none }
 
 pub fn Session.new() -> Session { Session {} }
 
@@ -31,7 +34,45 @@ pub fn Session.answer(edit self, id: Int, call: Call) -> Text fails Refusal {
       shared_state.change(Library, (groups, _) => groups.remove(of.group, of.animal))
       replies.done(id, replies.Nothing {})
     }
+    :circle(circle) => {
+      area = zone.Zone.circle(units.point(circle.center), units.length(circle.radius))
+      @create(id, condition.in_zone(area))
+    }
+    :rectangle(corners) => {
+      area = zone.rectangle(units.point(corners.from), units.point(corners.to))
+      @create(id, condition.in_zone(area))
+    }
+    :polygon(polygon) => @create(id, condition.in_zone(:polygon(polygon.corners.map(units.point))))
+    :near_wall(near) => @create(id, @handles.get(near.of).near_wall(units.length(near.within)))
+    :window(times) => @create(id, condition.window(units.time(times.from), units.time(times.to)))
+    :still(limit) => @create(id, condition.still(units.length(limit.speed)))
+    :moving(limit) => @create(id, condition.still(units.length(limit.speed)).opposite())
+    :bouts(bouts) => @create(id, @handles.get(bouts.of).bouts(units.time(bouts.at_least)))
+    :opposite(part) => @create(id, @handles.get(part.of).opposite())
+    :all(parts) => @create(id, @combine(parts.of, (a, b) => a.both(b)))
+    :any(parts) => @create(id, @combine(parts.of, (a, b) => a.either(b)))
+    :release(release) => {
+      @handles.release(release.handle)
+      replies.done(id, replies.Nothing {})
+    }
   }
+}
+
+fn Session.create(edit self, id: Int, condition: Condition) -> Text {
+  if not config.has_memory_for_growth() { fail Refusal.out_of_memory }
+  replies.done(id, replies.Created { handle: @handles.add(condition) })
+}
+
+fn Session.combine(
+  self,
+  parts: [Handle],
+  join: fn(Condition, Condition) -> Condition fails Refusal,
+) -> Condition {
+  require parts.size >= 1
+
+  var combined = @handles.get(parts[0])
+  for part in parts[1..] { combined = join(combined, @handles.get(part)) }
+  combined
 }
 
 // A piece that starts at frame 0 begins a new upload, in place of any that's unfinished.
