@@ -1,7 +1,7 @@
 // These tests run the real main on a simulated network and clock.
 import json
 import tasks
-import server/scenarios { checkpoint, send_sigterm, write_bytes }
+import server/scenarios { checkpoint, send_sigterm, wait, write_bytes }
 
 fn with_server(scenario: fn()) {
   scenarios.run(main, settings: ["--listen", "127.0.0.1:8090"], scenario)
@@ -144,6 +144,103 @@ test "a condition that makes no sense is refused" with scenarios {
       (request(1, "any", `"of":[]`), "invalid"),
     ]
     for (line, error) in cases { expect error_of(send("a", line)) == error }
+  })
+}
+
+// ## Measurements
+
+fn measure(id: Int, handle: Int) -> Text {
+  request(id, "measure", "\"of\":{handle}," + `"group":"control"`)
+}
+
+// Uploads enough animals that their results can't all be sent unless the client reads.
+fn upload_large_group() -> List<Text> {
+  animals = List.filled_by(900, number => "{"m".repeat(90)}{number.zero_pad(3)}")
+  for batch in animals.chunks(300) {
+    _ = send_all("lab", batch.map(name => upload(name, "[[0,0],[0,0]]")))
+  }
+
+  animals
+}
+
+// Sends lines, and leaves the replies unread.
+fn send_unread(connection: Str, lines: [Text]) {
+  _ = write_bytes(connection, lines.map(line => line + "\n").join(""), 0s)
+  wait(1s)
+}
+
+fn replies_to(id: Int, replies: [Text]) -> List<Text> {
+  replies.filter(reply => reply.starts_with("\{\"id\":{id},"))
+}
+
+// Expects a result for each animal, in order, and then the end.
+fn expect_whole_stream(replies: [Text], animals: [Text], inside: Int) {
+  expect replies.size == animals.size + 1
+  for at, animal in animals {
+    reply = json.parse(replies[at])
+    expect reply.at("result").at("animal").text() == animal
+    expect reply.at("result").at("inside").int() == inside
+  }
+
+  expect json.parse(replies[animals.size]).at("done").at("animals").int() == animals.size
+}
+
+test "still while near the wall, for a group" with scenarios {
+  with_server(() => {
+    _ = send("a", upload("m2", "[[200,200],[200,200]]"))
+    _ = send("a", upload("m1", "[[200,200],[10,200],[10,203],null,[10,203],[14,206],[90,206]]"))
+    arena = create("a", "rectangle", `"from":[0,0],"to":[400,400]`)
+    wall = create("a", "near_wall", "\"of\":{arena},\"within\":50")
+    still = create("a", "still", `"speed":20`)
+    both = create("a", "all", "\"of\":[{still},{wall}]")
+    expect send_all("a", [measure(7, both)]) == [
+      `{"id":7,"result":{"animal":"m1","frames":7,"inside":2,"outside":3,"unknown":2,`
+        + `"seconds":2.000,"distance":8.000,"visits":1,"longest_visit":2.000,"first_visit_at":2.000}}`,
+      `{"id":7,"result":{"animal":"m2","frames":2,"inside":0,"outside":2,"unknown":0,`
+        + `"seconds":0.000,"distance":0.000,"visits":0,"longest_visit":0.000,"first_visit_at":null}}`,
+      `{"id":7,"done":{"animals":2}}`,
+    ]
+  })
+}
+
+test "a measurement can name one animal" with scenarios {
+  with_server(() => {
+    _ = send_all("a", [upload("m1", "[]"), upload("m2", "[[0,0],[0,0]]")])
+    expect create("a", "still", `"speed":1`) == 1
+    query = `"of":1,"group":"control","animal":`
+    expect_whole_stream(send_all("a", [request(2, "measure", query + `"m2"`)]), ["m2"], inside: 1)
+    expect error_of(send("a", request(2, "measure", query + `"m3"`))) == "no_such_animal"
+    expect error_of(send("a", measure(2, 2))) == "no_such_handle"
+  })
+}
+
+test "measurements run together, undisturbed by releases and by other tools" with scenarios {
+  with_server(() => {
+    animals: List<Text> = ["m1", "m2", "m3"]
+    _ = send_all("lab", animals.map(name => upload(name, "[[0,0],[0,0],[0,0]]")))
+    lines = [
+      request(1, "still", `"speed":1`),
+      request(1, "not", `"of":1`),
+      measure(2, 1),
+      release(1),
+      measure(3, 2),
+      release(2),
+    ]
+    for replies in simulate(only: [], () => tasks.map_index(3, i => send_all("tool-{i}", lines))) {
+      expect_whole_stream(replies_to(2, replies), animals, inside: 2)
+      expect_whole_stream(replies_to(3, replies), animals, inside: 0)
+    }
+  })
+}
+
+test "a stream to a slow reader holds up nobody, and keeps the tracks it began with"
+    with scenarios {
+  with_server(() => {
+    animals = upload_large_group()
+    send_unread("a", [request(1, "still", `"speed":1`), measure(2, 1), release(1)])
+    expect error_of(send("lab", remove(animals[899]))) is none
+    expect error_of(send("lab", upload("newcomer", "[]"))) is none
+    expect_whole_stream(replies_to(2, send_all("a", [])), animals, inside: 1)
   })
 }
 

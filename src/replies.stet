@@ -1,11 +1,14 @@
 // What the server sends. Each reply is one line, which holds a JSON object.
 import json { Json }
+import ./measurement { Measurement }
 import ./refusal { Refusal }
 import ./track { Track }
 
 data Done<T> { id: Int, done: T }
 
 Done<T: Json> is Json
+data Result<T> { id: Int, result: T }
+Result<T: Json> is Json
 data Failed is Json { id: Int?, error: Text, message: Text }
 
 type Thousandths = Decimal(3)
@@ -16,6 +19,44 @@ pub data Uploaded is Json { frames: Int, stored: Bool }
 pub data GroupList is Json { groups: List<Text> }
 pub data TrackList is Json { tracks: List<TrackSummary> }
 pub data TrackSummary is Json { animal: Text, fps: Thousandths, frames: Int }
+
+pub data Streamed is Json { animals: Int }
+
+pub data Measured {
+  animal: Text,
+  frames: Int,
+  inside: Int,
+  outside: Int,
+  unknown: Int,
+  seconds: Thousandths,
+  distance: Thousandths,
+  visits: Int,
+  longest_visit: Thousandths,
+  first_visit_at: Thousandths?,
+}
+
+pub Measured is Json { writes_null = true }
+
+pub fn measured(track: Track, measurement: Measurement) -> Measured {
+  Measurement { inside, outside, unknown, visits, distance } = measurement
+  Measured {
+    animal: track.animal,
+    frames: track.frames.size,
+    inside,
+    outside,
+    unknown,
+    seconds: seconds(track, inside),
+    distance: Thousandths.units(distance),
+    visits: visits.count,
+    longest_visit: seconds(track, visits.longest),
+    first_visit_at: visits.first_at.map(frame => seconds(track, frame)),
+  }
+}
+
+// How long that many frames last, to the nearest millisecond.
+fn seconds(track: Track, frames: Size) -> Thousandths {
+  Thousandths.units((frames * 1_000_000 + track.rate / 2) / track.rate)
+}
 
 pub fn summary(track: Track) -> TrackSummary {
   TrackSummary {
@@ -28,6 +69,9 @@ pub fn summary(track: Track) -> TrackSummary {
 fn line<T: Json>(reply: T) -> Text { json.encode(reply) + "\n" }
 
 pub fn done<T: Json>(id: Int, take answer: T) -> Text { line(Done { id, done: answer }) }
+
+// A reply that more will follow.
+pub fn result<T: Json>(id: Int, take item: T) -> Text { line(Result { id, result: item }) }
 
 pub fn refused(id: Int, refusal: Refusal) -> Text {
   line(Failed { id, error: refusal.name, message: refusal.message })

@@ -29,6 +29,9 @@ pub data OfOne { of: Handle }
 pub data OfSeveral { of: List<Handle> where it.size >= 1 }
 pub data Release { handle: Handle }
 
+// Without `animal`, it covers the whole group.
+pub data Query { of: Handle, group: Name, animal: Name? }
+
 pub type Call =
   | upload(Piece)
   | groups
@@ -46,23 +49,26 @@ pub type Call =
   | all(OfSeveral)
   | any(OfSeveral)
   | release(Release)
+  | measure(Query)
 
 Call is Json {
   tag = :member("call")
   opposite as "not"
 }
 
-pub type Line = request(id: Int, call: Call) | invalid(id: Int, why: Text) | not_a_request
+pub data Request { id: Int, body: Body }
+pub type Body = call(Call) | invalid(why: Text)
 
-data Request is Json { id: Int, call: format.Flat<Call> }
-data Envelope is Json { id: Int }
+data ValidLine is Json { id: Int, call: format.Flat<Call> }
+data AnyLine is Json { id: Int }
 
-// An unknown field is an error, since skipping a misspelled one would measure the wrong thing.
-pub fn parse(line: [u8]) -> Line {
-  request = json.decode_strict<Request>(line) catch e {
-    envelope = json.decode<Envelope>(line) catch _ { return :not_a_request }
-    return :invalid(envelope.id, e.public_message())
+// Returns none if the line doesn't even have an id.
+pub fn parse(line: [u8]) -> Request? {
+  // An unknown field is an error, since skipping a misspelled one would measure the wrong thing.
+  valid = json.decode_strict<ValidLine>(line) catch e {
+    AnyLine { id } = json.decode<AnyLine>(line) catch _ { return none }
+    return Request { id, body: :invalid(e.public_message()) }
   }
 
-  :request(request.id, request.call.value)
+  Request { id: valid.id, body: :call(valid.call.value) }
 }

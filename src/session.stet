@@ -6,7 +6,8 @@ import ./handles { Handle, Handles }
 import ./library { Library }
 import ./refusal { Refusal }
 import ./replies
-import ./requests { Call, Piece }
+import ./requests { Call, Piece, Query }
+import ./streaming { Job, Streams }
 import ./units
 import ./upload { Header, Upload }
 import ./zone
@@ -16,8 +17,8 @@ pub type Session { handles: Handles = Handles.new(), upload: Upload? = none }
 
 pub fn Session.new() -> Session { Session {} }
 
-// Returns the reply.
-pub fn Session.answer(edit self, id: Int, call: Call) -> Text fails Refusal {
+// Returns the reply, or none if a measurement has begun and will post its own.
+pub fn Session.answer(edit self, id: Int, call: Call) -> Text? fails Refusal {
   match call {
     :upload(piece) => replies.done(id, @add_piece(piece))
     :groups => {
@@ -55,6 +56,10 @@ pub fn Session.answer(edit self, id: Int, call: Call) -> Text fails Refusal {
       @handles.release(release.handle)
       replies.done(id, replies.Nothing {})
     }
+    :measure(query) => {
+      Streams.open(@job(id, query))
+      none
+    }
   }
 }
 
@@ -73,6 +78,14 @@ fn Session.combine(
   var combined = @handles.get(parts[0])
   for part in parts[1..] { combined = join(combined, @handles.get(part)) }
   combined
+}
+
+fn Session.job(self, id: Int, query: Query) -> Job {
+  Job {
+    id,
+    condition: @handles.get(query.of),
+    tracks: shared_state.read(Library, groups => groups.select(query.group, query.animal)),
+  }
 }
 
 // A piece that starts at frame 0 begins a new upload, in place of any that's unfinished.

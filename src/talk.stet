@@ -2,36 +2,78 @@
 import net
 import tasks
 import server/listener
+import ./jobs
 import ./replies
 import ./requests
 import ./session { Session }
+import ./streaming { Streams }
 
 const max_line_size = 1 << 20
 
 pub const options: listener.Options = listener.Options {
+  idle_timeout: forever,  // Handles end with their connection, so it has to outlast a long pause.
+  read_timeout: 60s,
   shutdown_timeout: 10s,
   files_per_connection: 0,
   memory_per_connection: 4 * max_line_size,
 }
 
 pub fn handle_connection(edit connection: listener.Connection) {
+  with Streams = streaming.new() {
+    tasks.cancel_when(() => serve_requests(edit connection), jobs.run_all)
+  }
+}
+
+fn serve_requests(edit connection: listener.Connection) {
   var session = Session.new()
   loop {
-    connection.mark_idle()
-    reply = match requests.parse(connection.read_line(max_line_size)) {
-      :request(id, call) => session.answer(id, call) catch refusal { replies.refused(id, refusal) }
-      :invalid(id, why) => replies.invalid(id, why)
-
-      // The client may be speaking some other protocol, so this closes the connection.
-      :not_a_request => return connection.send(
-        replies.goodbye(
-          "not_a_request",
-          "a line must be a JSON object with a whole number as its id",
-        )
-      )
+    send_results(edit connection)
+    line = connection.read_line_or(
+      max_line_size,
+      Streams.changes(),
+      () => Streams.has_output(),
+    ) catch :closed {
+      return send_remaining_results(edit connection)
     }
 
-    connection.send(reply)
+    // A line that can't be answered under its own id closes the connection. The client may be
+    // speaking some other protocol, or would take the answer for its running measurement's.
+    request = requests.parse(line else continue) else return connection.send(
+      replies.goodbye("not_a_request", "a line must be a JSON object with a whole number as its id")
+    )
+    if Streams.is_open(request.id) {
+      return connection.send(replies.goodbye("id_in_use", "a running measurement has that id"))
+    }
+
+    if reply_to(edit session, request) is some(reply) { connection.send(reply) }
+  }
+}
+
+fn reply_to(edit session: Session, request: requests.Request) -> Text? {
+  match request.body {
+    :invalid(why) => replies.invalid(request.id, why)
+    :call(call) => session.answer(request.id, call) catch refusal {
+      replies.refused(request.id, refusal)
+    }
+  }
+}
+
+fn send_results(edit connection: listener.Connection) {
+  if Streams.has_output() { connection.send(Streams.take_output()) }
+
+  // A shutdown waits for a connection unless it's marked.
+  if Streams.is_idle() { connection.mark_idle() }
+}
+
+// A client may close its sending side and go on reading. If it has really gone, a send will fail.
+fn send_remaining_results(edit connection: listener.Connection) {
+  while not Streams.is_idle() {
+    connection.flush()
+    if not Streams.changes().wait_until(forever, () => Streams.has_output()) {
+      fail listener.EndReason.aborted
+    }
+
+    send_results(edit connection)
   }
 }
 

@@ -1,0 +1,60 @@
+// Runs a connection's measurements, and posts each animal's result as soon as it's ready.
+import cores
+import semaphore
+import tasks
+import ./condition { Condition }
+import ./measurement { measure }
+import ./refusal { Refusal }
+import ./replies
+import ./streaming { Job, Streams }
+import ./track { Track }
+
+// This limits a connection's share of the memory and the cores.
+const max_animals_at_once = 4
+
+// A job waits for a turn before each animal, so a short one isn't stuck behind whole groups.
+shared port Turns = semaphore.Semaphore
+
+// Runs jobs as they're opened, until it's canceled.
+pub fn run_all() {
+  with Turns = semaphore.Semaphore.new(max_animals_at_once) {
+    tasks.workers(
+      max_tasks: streaming.max_open,
+      () => Streams.changes().wait_for_item(() => Streams.next_job()),
+      job => Streams.close(job.id, run(job)),
+    )
+  }
+}
+
+// Returns the job's last reply. There is one however it ends, or the client would wait forever.
+fn run(job: Job) -> Text {
+  tasks.isolated(() => stream(job)) catch e {
+    return match e {
+      Refusal(refusal) => replies.refused(job.id, refusal)
+      tasks.CancelReason(_) => replies.refused(job.id, :canceled)
+      tasks.StopReport(report) => {
+        Log.line("a measurement was stopped: {report}")
+        replies.refused(job.id, :stopped)
+      }
+    }
+  }
+
+  replies.done(job.id, replies.Streamed { animals: job.tracks.size })
+}
+
+fn stream(job: Job) {
+  for track in job.tracks {
+    semaphore.with_permit(Turns, () => post_measurement(job.id, job.condition, track.value))
+  }
+}
+
+fn post_measurement(id: Int, condition: Condition, track: Track) {
+  measured =
+    cores.compute(() => measure(track.frames, condition.judge(track))) else fail Refusal.canceled
+  post(replies.result(id, replies.measured(track, measured)))
+}
+
+fn post(reply: Str) {
+  if not Streams.changes().wait_until(forever, () => Streams.has_room()) { fail Refusal.canceled }
+  Streams.post(reply)
+}

@@ -1,0 +1,80 @@
+// A connection's measurements in progress, and the replies that they have ready.
+//
+// Each measurement runs in a task of its own. Only the connection's task writes to the socket, so
+// replies are never mixed up within a line.
+must only panic explicitly
+
+import tasks
+import ./condition { Condition }
+import ./library { Tracks }
+import ./refusal { Refusal }
+
+pub const max_open = 256
+
+// Measurements pause while this much is unsent, so a slow reader doesn't fill the server's memory.
+const full_outbox_size = 64 << 10
+
+// A job owns all that it needs, and has no handle or name to look up later. So neither releasing a
+// handle nor removing a track can disturb it.
+pub data Job { id: Int, condition: Condition, tracks: Tracks }
+
+pub shared port Streams = OpenStreams {
+  open,
+  is_open,
+  next_job,
+  has_room,
+  post,
+  close,
+  has_output,
+  take_output,
+  is_idle,
+  changes,
+}
+
+pub type OpenStreams {
+  ids: Set<Int> = Set(),
+  new_jobs: Deque<Job> = Deque(),
+  outbox: Text = "",
+  changed: tasks.Notify,
+}
+
+pub fn new() -> OpenStreams { OpenStreams { changed: tasks.Notify.new() } }
+
+// This is woken by every change.
+pub fn OpenStreams.changes(self) -> tasks.Notify { @changed }
+
+// ## For the connection's task
+
+pub fn OpenStreams.open(edit self, take job: Job) fails Refusal {
+  if @ids.size >= max_open { fail Refusal.too_many_measurements }
+  _ = @ids.add(job.id)
+  @new_jobs.push_back(job)
+  @changed.wake_all()
+}
+
+pub fn OpenStreams.is_open(self, id: Int) -> Bool { @ids.has(id) }
+
+pub fn OpenStreams.is_idle(self) -> Bool { @ids.is_empty() and @outbox.is_empty() }
+
+pub fn OpenStreams.has_output(self) -> Bool { not @outbox.is_empty() }
+
+pub fn OpenStreams.take_output(edit self) -> Text {
+  if @has_output() { @changed.wake_all() }
+  replace(edit @outbox, "")
+}
+
+// ## For the measurements' tasks
+
+pub fn OpenStreams.next_job(edit self) -> Job? { @new_jobs.pop_front() }
+
+pub fn OpenStreams.has_room(self) -> Bool { @outbox.size < full_outbox_size }
+
+pub fn OpenStreams.post(edit self, reply: Str) {
+  @outbox.add(reply)
+  @changed.wake_all()
+}
+
+pub fn OpenStreams.close(edit self, id: Int, last_reply: Str) {
+  @ids.swap_remove(id)
+  @post(last_reply)
+}
