@@ -28,7 +28,9 @@ pub fn run_all() {
 
 // Returns the job's last reply. There is one however it ends, or the client would wait forever.
 fn run(job: Job) -> Text {
-  tasks.isolated(() => stream(job)) catch e {
+  tasks.isolated(
+    () => tasks.cancel_when(() => stream(job), () => wait_for_cancel(job.id))
+  ) catch e {
     return match e {
       Refusal(refusal) => replies.refused(job.id, refusal)
       tasks.CancelReason(_) => replies.refused(job.id, :canceled)
@@ -40,6 +42,10 @@ fn run(job: Job) -> Text {
   }
 
   replies.done(job.id, replies.Streamed { animals: job.tracks.size })
+}
+
+fn wait_for_cancel(id: Int) {
+  _ = Streams.changes().wait_until(forever, () => Streams.is_canceled(id))
 }
 
 fn stream(job: Job) {

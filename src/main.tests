@@ -1,7 +1,7 @@
 // These tests run the real main on a simulated network and clock.
 import json
 import tasks
-import server/scenarios { checkpoint, send_sigterm, wait, write_bytes }
+import server/scenarios { checkpoint, close, send_sigterm, wait, write_bytes }
 
 fn with_server(scenario: fn()) {
   scenarios.run(main, settings: ["--listen", "127.0.0.1:8090"], scenario)
@@ -244,6 +244,46 @@ test "a stream to a slow reader holds up nobody, and keeps the tracks it began w
   })
 }
 
+fn cancel(measurement: Int) -> Text { request(1, "cancel", "\"measurement\":{measurement}") }
+
+test "a canceled measurement ends early, leaves the others alone and frees its id" with scenarios {
+  with_server(() => {
+    animals = upload_large_group()
+    send_unread("a", [request(1, "still", `"speed":1`), measure(2, 1), measure(3, 1)])
+    replies = send_all("a", [cancel(2)])
+    canceled = replies_to(2, replies)
+    expect canceled.size < animals.size
+    expect canceled.find_where(reply => error_of(reply) == "canceled") == canceled.size - 1
+    expect_whole_stream(replies_to(3, replies), animals, inside: 1)
+
+    expect error_of(send("a", cancel(2))) == "no_such_measurement"
+    expect_whole_stream(send_all("a", [measure(2, 1)]), animals, inside: 1)
+  })
+}
+
+test "a measurement that races with its cancel ends just once" with scenarios {
+  with_server(() => {
+    _ = send_all("a", [upload("m1", "[]"), upload("m2", "[]"), request(1, "still", `"speed":1`)])
+    replies = replies_to(2, simulate(only: [], () => send_all("a", [measure(2, 1), cancel(2)])))
+    if error_of(replies[replies.size - 1]) == "canceled" {
+      expect replies.count(reply => reply.contains(`"result"`)) == replies.size - 1
+    } else {
+      expect_whole_stream(replies, ["m1", "m2"], inside: 0)
+    }
+  })
+}
+
+test "a connection may have 256 measurements in progress" with scenarios {
+  with_server(() => {
+    _ = upload_large_group()
+    expect create("a", "still", `"speed":1`) == 1
+    ids = List.filled_by(257, at => at + 2)
+    replies = send_all("a", ids.map(id => measure(id, 1)) + ids.map(id => cancel(id)))
+    expect replies.count(reply => error_of(reply) == "canceled") == 256
+    expect replies_to(258, replies).map(reply => error_of(reply)) == ["too_many_measurements"]
+  })
+}
+
 // ## Connections
 
 test "an invalid request is refused, and the connection carries on" with scenarios {
@@ -275,6 +315,35 @@ test "a line that isn't a request closes the connection" with scenarios {
   })
 }
 
+test "a request with a running measurement's id closes the connection" with scenarios {
+  with_server(() => {
+    _ = upload_large_group()
+    expect create("a", "still", `"speed":1`) == 1
+    reply = write_bytes("a", "{measure(2, 1)}\n{measure(2, 1)}\n", 1s)
+    expect reply.bytes().utf8_lossy().lines().last().map(line => error_of(line))
+      == some("id_in_use")
+    expect reply.is_closed()
+  })
+}
+
+test "a client can leave in the middle of a stream" with scenarios {
+  with_server(() => {
+    animals = upload_large_group()
+    lines = [request(1, "still", `"speed":1`), measure(2, 1)]
+    send_unread("a", lines)
+    close("a")
+    expect_whole_stream(replies_to(2, send_all("b", lines)), animals, inside: 1)
+  })
+}
+
+test "handles outlast a long pause" with scenarios {
+  with_server(() => {
+    expect create("a", "still", `"speed":1`) == 1
+    wait(12h, jumps: 10)
+    expect create("a", "not", `"of":1`) == 2
+  })
+}
+
 test "a line that's too long closes the connection" with scenarios {
   with_server(() => {
     expect error_of(send("a", " ".repeat((1 << 20) + 1))) == "line_too_long"
@@ -289,5 +358,14 @@ test "a shutdown doesn't wait for an idle client" with scenarios {
     expect since.exit_codes() == [0]
     expect checkpoint().at - since.at < 1000
     expect send_all("a", []).map(reply => error_of(reply)) == ["shutting_down"]
+  })
+}
+
+test "a shutdown lets a measurement finish" with scenarios {
+  with_server(() => {
+    animals = upload_large_group()
+    send_unread("a", [request(1, "still", `"speed":1`), measure(2, 1)])
+    (replies, _) = tasks.all(() => send_all("a", []), send_sigterm)
+    expect_whole_stream(replies_to(2, replies), animals, inside: 1)
   })
 }

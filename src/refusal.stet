@@ -3,6 +3,7 @@ pub table Refusal       | message: Str {
   no_such_group         | "there is no group of that name"
   no_such_animal        | "the group has no track for that animal"
   no_such_handle        | "this connection has no such handle"
+  no_such_measurement   | "no running measurement has that id"
   track_exists          | "the group already has a track for that animal"
   out_of_order          | "that piece doesn't continue this connection's upload"
   too_many_frames       | "the frames go past frame_count"

@@ -31,6 +31,7 @@ pub data Release { handle: Handle }
 
 // Without `animal`, it covers the whole group.
 pub data Query { of: Handle, group: Name, animal: Name? }
+pub data Cancel { measurement: Int }
 
 pub type Call =
   | upload(Piece)
@@ -50,6 +51,7 @@ pub type Call =
   | any(OfSeveral)
   | release(Release)
   | measure(Query)
+  | cancel(Cancel)
 
 Call is Json {
   tag = :member("call")

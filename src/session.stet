@@ -60,6 +60,10 @@ pub fn Session.answer(edit self, id: Int, call: Call) -> Text? fails Refusal {
       Streams.open(@job(id, query))
       none
     }
+    :cancel(cancel) => {
+      Streams.cancel(cancel.measurement)
+      replies.done(id, replies.Nothing {})
+    }
   }
 }
 

@@ -21,6 +21,8 @@ pub data Job { id: Int, condition: Condition, tracks: Tracks }
 pub shared port Streams = OpenStreams {
   open,
   is_open,
+  cancel,
+  is_canceled,
   next_job,
   has_room,
   post,
@@ -33,6 +35,7 @@ pub shared port Streams = OpenStreams {
 
 pub type OpenStreams {
   ids: Set<Int> = Set(),
+  canceled_ids: Set<Int> = Set(),
   new_jobs: Deque<Job> = Deque(),
   outbox: Text = "",
   changed: tasks.Notify,
@@ -52,6 +55,13 @@ pub fn OpenStreams.open(edit self, take job: Job) fails Refusal {
   @changed.wake_all()
 }
 
+// The measurement's own task sends its last reply, so that no result can follow that.
+pub fn OpenStreams.cancel(edit self, id: Int) fails Refusal {
+  if not @is_open(id) { fail Refusal.no_such_measurement }
+  _ = @canceled_ids.add(id)
+  @changed.wake_all()
+}
+
 pub fn OpenStreams.is_open(self, id: Int) -> Bool { @ids.has(id) }
 
 pub fn OpenStreams.is_idle(self) -> Bool { @ids.is_empty() and @outbox.is_empty() }
@@ -67,6 +77,8 @@ pub fn OpenStreams.take_output(edit self) -> Text {
 
 pub fn OpenStreams.next_job(edit self) -> Job? { @new_jobs.pop_front() }
 
+pub fn OpenStreams.is_canceled(self, id: Int) -> Bool { @canceled_ids.has(id) }
+
 pub fn OpenStreams.has_room(self) -> Bool { @outbox.size < full_outbox_size }
 
 pub fn OpenStreams.post(edit self, reply: Str) {
@@ -76,5 +88,6 @@ pub fn OpenStreams.post(edit self, reply: Str) {
 
 pub fn OpenStreams.close(edit self, id: Int, last_reply: Str) {
   @ids.swap_remove(id)
+  @canceled_ids.swap_remove(id)
   @post(last_reply)
 }
