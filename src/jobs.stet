@@ -6,11 +6,14 @@ import ./condition { Condition }
 import ./measurement { measure }
 import ./refusal { Refusal }
 import ./replies
+import ./spans
 import ./streaming { Job, Streams }
 import ./track { Track }
 
 // This limits a connection's share of the memory and the cores.
 const max_animals_at_once = 4
+
+const spans_in_reply = 1000
 
 // A job waits for a turn before each animal, so a short one isn't stuck behind whole groups.
 shared port Turns = semaphore.Semaphore
@@ -50,14 +53,30 @@ fn wait_for_cancel(id: Int) {
 
 fn stream(job: Job) {
   for track in job.tracks {
-    semaphore.with_permit(Turns, () => post_measurement(job.id, job.condition, track.value))
+    semaphore.with_permit(Turns, () => match job.report {
+      :totals => post_totals(job.id, job.condition, track.value)
+      :spans => post_spans(job.id, job.condition, track.value)
+    })
   }
 }
 
-fn post_measurement(id: Int, condition: Condition, track: Track) {
+fn post_totals(id: Int, condition: Condition, track: Track) {
   measured =
     cores.compute(() => measure(track.frames, condition.judge(track))) else fail Refusal.canceled
   post(replies.result(id, replies.measured(track, measured)))
+}
+
+fn post_spans(id: Int, condition: Condition, track: Track) {
+  verdicts = cores.compute(() => Frozen.of(condition.judge(track))) else fail Refusal.canceled
+  var start: Size = 0
+  loop {
+    page = spans.page(verdicts.value, start, spans_in_reply)
+    more = page.end < track.frames.size
+    post(replies.result(id, replies.SpanList { animal: track.animal, spans: page.spans, more }))
+    if not more { return }
+    if not tasks.yield_now() { fail Refusal.canceled }
+    start = page.end
+  }
 }
 
 fn post(reply: Str) {

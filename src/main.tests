@@ -244,6 +244,33 @@ test "a stream to a slow reader holds up nobody, and keeps the tracks it began w
   })
 }
 
+test "spans cover each track" with scenarios {
+  with_server(() => {
+    _ = send_all("a", [upload("m1", "[[0,0],[3,4],null,[9,9]]"), upload("m2", "[]")])
+    expect create("a", "circle", `"center":[0,0],"radius":5`) == 1
+    expect send_all("a", [request(2, "spans", `"of":1,"group":"control"`)]) == [
+      `{"id":2,"result":{"animal":"m1","spans":[{"start":0,"end":2,"verdict":"inside"},`
+        + `{"start":2,"end":3,"verdict":"unknown"},{"start":3,"end":4,"verdict":"outside"}],`
+        + `"more":false}}`,
+      `{"id":2,"result":{"animal":"m2","spans":[],"more":false}}`,
+      `{"id":2,"done":{"animals":2}}`,
+    ]
+  })
+}
+
+test "many spans come in pages" with scenarios {
+  with_server(() => {
+    _ = send("a", upload("m1", "[{List.filled(1000, "[0,0],null").join(",")}]"))
+    expect create("a", "window", `"from":0,"to":5000`) == 1
+    [first, second, last] = send_all("a", [request(2, "spans", `"of":1,"group":"control"`)])
+      else panic("expected two pages and the end")
+    expect first.ends_with(`{"start":999,"end":1000,"verdict":"unknown"}],"more":true}}`)
+    expect second.contains(`"spans":[{"start":1000,"end":1001,"verdict":"inside"}`)
+    expect second.ends_with(`{"start":1999,"end":2000,"verdict":"unknown"}],"more":false}}`)
+    expect last == `{"id":2,"done":{"animals":1}}`
+  })
+}
+
 fn cancel(measurement: Int) -> Text { request(1, "cancel", "\"measurement\":{measurement}") }
 
 test "a canceled measurement ends early, leaves the others alone and frees its id" with scenarios {

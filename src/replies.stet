@@ -2,6 +2,7 @@
 import json { Json }
 import ./measurement { Measurement }
 import ./refusal { Refusal }
+import ./spans { Span }
 import ./track { Track }
 
 data Done<T> { id: Int, done: T }
@@ -21,6 +22,7 @@ pub data TrackList is Json { tracks: List<TrackSummary> }
 pub data TrackSummary is Json { animal: Text, fps: Thousandths, frames: Int }
 
 pub data Streamed is Json { animals: Int }
+pub data SpanList is Json { animal: Text, spans: List<Span>, more: Bool }
 
 pub data Measured {
   animal: Text,

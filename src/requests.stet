@@ -51,6 +51,7 @@ pub type Call =
   | any(OfSeveral)
   | release(Release)
   | measure(Query)
+  | spans(Query)
   | cancel(Cancel)
 
 Call is Json {

@@ -7,7 +7,7 @@ import ./library { Library }
 import ./refusal { Refusal }
 import ./replies
 import ./requests { Call, Piece, Query }
-import ./streaming { Job, Streams }
+import ./streaming { Job, Report, Streams }
 import ./units
 import ./upload { Header, Upload }
 import ./zone
@@ -57,7 +57,11 @@ pub fn Session.answer(edit self, id: Int, call: Call) -> Text? fails Refusal {
       replies.done(id, replies.Nothing {})
     }
     :measure(query) => {
-      Streams.open(@job(id, query))
+      Streams.open(@job(id, :totals, query))
+      none
+    }
+    :spans(query) => {
+      Streams.open(@job(id, :spans, query))
       none
     }
     :cancel(cancel) => {
@@ -84,9 +88,10 @@ fn Session.combine(
   combined
 }
 
-fn Session.job(self, id: Int, query: Query) -> Job {
+fn Session.job(self, id: Int, report: Report, query: Query) -> Job {
   Job {
     id,
+    report,
     condition: @handles.get(query.of),
     tracks: shared_state.read(Library, groups => groups.select(query.group, query.animal)),
   }

@@ -14,9 +14,12 @@ pub const max_open = 256
 // Measurements pause while this much is unsent, so a slow reader doesn't fill the server's memory.
 const full_outbox_size = 64 << 10
 
+// What the client is sent for each animal.
+pub type Report = totals | spans
+
 // A job owns all that it needs, and has no handle or name to look up later. So neither releasing a
 // handle nor removing a track can disturb it.
-pub data Job { id: Int, condition: Condition, tracks: Tracks }
+pub data Job { id: Int, report: Report, condition: Condition, tracks: Tracks }
 
 pub shared port Streams = OpenStreams {
   open,

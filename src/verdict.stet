@@ -1,5 +1,8 @@
 // What's known about a condition at one frame.
+import json { Json }
+
 pub type Verdict = inside | outside | unknown
+pub Verdict is Json
 
 pub fn Verdict.of(holds: Bool) -> Verdict {
   if holds { :inside } else { :outside }
