@@ -12,6 +12,9 @@ import ./units
 import ./upload { Header, Upload }
 import ./zone
 
+// A frame takes 9 bytes. At the end of an upload, its list may be half empty, and is copied once.
+const peak_bytes_per_frame = 3 * 9
+
 // What belongs to one connection, and ends with it.
 pub type Session { handles: Handles = Handles.new(), upload: Upload? = none }
 
@@ -107,7 +110,9 @@ fn Session.add_piece(edit self, piece: Piece) -> replies.Uploaded {
   }
 
   if piece.start == 0 { @upload = Upload.new(header) }
-  if not config.has_memory_for_growth() { fail Refusal.out_of_memory }
+  if not config.has_memory_for_growth(peak_bytes_per_frame * header.frame_count) {
+    fail Refusal.out_of_memory
+  }
 
   edit upload = @upload else fail Refusal.out_of_order
   frames = piece.frames.map(frame => frame.map(position => units.point(position)))

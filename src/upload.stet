@@ -31,5 +31,7 @@ pub fn Upload.into_track(take self) -> Track {
   // Nobody measures half a track.
   proved require @is_complete()
 
-  Track { animal: @header.animal, rate: @header.rate, frames: @frames }
+  var frames = take @frames
+  frames.shrink_to_fit()
+  Track { animal: @header.animal, rate: @header.rate, frames }
 }
