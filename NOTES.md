@@ -16,3 +16,16 @@ The spec is a short brief. These are the decisions in it that change a result, o
 4. Releasing a handle never disturbs a measurement, or another handle, that already uses it.
 5. A group's measurement gives me each animal once, one at a time, and then says that it has ended.
 6. Nobody measures half a track, and an upload never overwrites another.
+
+## Other rules
+- To replace a track, remove it first. A name that's taken is refused when the upload's last piece arrives, and that upload is dropped.
+- A connection has one upload in progress. A piece that starts at frame 0 abandons it, and so does disconnecting.
+- A track may have no frames. A group exists only while it has a track.
+- Names are compared and ordered byte by byte, so `M1` isn't `m1`, and `m10` comes before `m2`.
+- Where a polygon crosses itself, a point is inside if it's enclosed an odd number of times.
+- A bout or a visit that's cut off by the start or end of the recording is judged by the part that was recorded.
+- A line with no `id`, one that's too long, or one with a running measurement's `id` gets an error with no `id`, and closes the connection.
+- A connection may be idle for any time. It's dropped after a minute of silence within a line, or a minute of leaving replies unread once the buffers are full.
+- A client that closes its sending side still gets the results of its measurements.
+- At SIGTERM, running measurements get up to 10 seconds to finish.
+- When memory is short, uploads and new handles are refused with `out_of_memory`. If several large uploads run out of it together, some of their connections are reset, and nothing of those tracks is stored.
