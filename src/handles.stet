@@ -19,8 +19,10 @@ pub fn Handles.get(self, handle: Handle) -> Condition {
 pub fn Handles.add(edit self, condition: Condition) -> Handle {
   claim succeeds == (old @conditions.size < max_handles)
   claim if succeeds {
-    result == old @next and @next > result and @conditions.has(result)
+    result == old @next and identical(@conditions[result], condition)
   }
+
+  claim @next == old @next + Int(succeeds)
 
   claim keeps_others(old self, self, old @next)
 

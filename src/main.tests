@@ -258,6 +258,51 @@ test "spans cover each track" with scenarios {
   })
 }
 
+// Draws the one animal's frames, with # for inside, a dot for outside and ? for unknown.
+fn draw(handle: Int) -> Text {
+  replies = send_all("a", [request(2, "spans", "\"of\":{handle}," + `"group":"control"`)])
+  var drawing = ""
+  for span in json.parse(replies[0]).at("result").at("spans").items() {
+    mark = match span.at("verdict").text() {
+      "inside" => "#"
+      "outside" => "."
+      else => "?"
+    }
+
+    drawing.add(mark.repeat(span.at("end").int() - span.at("start").int()))
+  }
+
+  drawing
+}
+
+test "each call makes the condition that it names" with scenarios {
+  with_server(() => {
+    _ = send("a", upload("m1", "[[0,0],[0,0],[2,0],[4,0],[4,0],null,[4,0],[4,0],[6,0]]"))
+    expect draw(create("a", "circle", `"center":[3,0],"radius":1`)) == "..###?##."
+    expect draw(create("a", "moving", `"speed":2`)) == "?.##.??.#"
+    expect draw(create("a", "still", `"speed":2`)) == "?#..#??#."
+    expect draw(create("a", "rectangle", `"from":[6,5],"to":[1,-5]`)) == "..###?###"
+    expect draw(create("a", "polygon", `"corners":[[-1,1],[-1,-1],[3,0]]`)) == "###..?..."
+    expect draw(create("a", "window", `"from":0.5,"to":3`)) == ".##..?..."
+    expect draw(create("a", "near_wall", `"of":4,"within":1.5`)) == "###..?..#"
+    expect draw(create("a", "bouts", `"of":2,"at_least":2`)) == "?.##.??.."
+    expect draw(create("a", "not", `"of":1`)) == "##...?..#"
+    expect draw(create("a", "all", `"of":[1,2,6]`)) == "..#..?..."
+    expect draw(create("a", "any", `"of":[2,6]`)) == "?###.??.#"
+  })
+}
+
+test "times and speeds follow each track's frame rate" with scenarios {
+  with_server(() => {
+    track = `"group":"control","animal":"m1","fps":29.97,"frames":[[0,0],[1,0],[1.5,0],[2,0]]`
+    _ = send("a", request(1, "upload", track))
+    [result, _] = send_all("a", [measure(2, create("a", "still", `"speed":20`))])
+      else panic("expected a result and the end")
+    expect result.contains(`"seconds":0.067,"distance":1.000,`)
+    expect result.contains(`"longest_visit":0.067,"first_visit_at":0.067}`)
+  })
+}
+
 test "many spans come in pages" with scenarios {
   with_server(() => {
     _ = send("a", upload("m1", "[{List.filled(1000, "[0,0],null").join(",")}]"))
