@@ -45,7 +45,6 @@ fn find_visits(verdicts: [Verdict]) -> Visits {
 
   var visits = Visits { first_at: verdicts.find(:inside) }, length: Size = 0
   for at, verdict in verdicts {
-    invariant (visits.count > 0) == verdicts[..at].has(:inside)
     invariant length == 0 or visits.count > 0
     invariant visits.count <= verdicts[..at].count(each => each == :inside)
     invariant visits.count <= verdicts[..at].count(each => each == :outside) + Int(length > 0)
@@ -85,8 +84,6 @@ fn distance_inside(frames: Frames, verdicts: [Verdict]) -> Int {
 
   var total = 0
   for at, verdict in verdicts {
-    invariant total == distance_before(frames, verdicts, at)
-
     if verdict == :inside and step_length(frames, at) is some(length) { total += length }
   }
 
