@@ -2,10 +2,10 @@
 //
 // A condition never changes, and it shares ownership of its parts. That's why releasing a handle
 // can't affect anything that was made from it.
-import ./bouts { keep_bouts }
+import ./bouts { bout_verdict, keep_bouts }
 import ./geometry { Length, Point }
 import ./refusal { Refusal }
-import ./track { Track, step_length }
+import ./track { Millihertz, Track, step_length }
 import ./verdict { Verdict }
 import ./zone { Zone }
 
@@ -66,7 +66,46 @@ pub fn Condition.either(self, other: Condition) -> Condition {
   make(:either(self, other), @size + other.size + 1)
 }
 
-// ## Judging a track
+// ## What a condition means
+
+// A verdict for each frame, as README.md describes it.
+pub spec fn Condition.verdicts(self, track: Track) -> [Verdict] {
+  claim result.size == track.frames.size
+
+  frames = range_list(0, track.frames.size)
+  match @rule.value {
+    :bouts(part, at_least) => {
+      min_frames = frames_lasting(at_least, track.rate)
+      frames.map(at => bout_verdict(part.verdicts(track), at, min_frames))
+    }
+    :opposite(part) => part.verdicts(track).map(each => verdict.opposite(each))
+    :both(a, b) => frames.map(at => verdict.both(a.verdicts(track)[at], b.verdicts(track)[at]))
+    :either(a, b) => frames.map(at => verdict.either(a.verdicts(track)[at], b.verdicts(track)[at]))
+    :in_zone(zone) =>
+      track.frames.map(frame => verdict_of(frame.map(point => zone.value.contains(point))))
+    :near_wall(zone, within) => track.frames.map(
+      frame => verdict_of(frame.map(point => zone.value.is_near_outline(point, within)))
+    )
+    :window(from, to) => frames.map(at => verdict_of(is_in_window(track, at, from, to)))
+    :still(below) => frames.map(at => verdict_of(is_still(track, at, below)))
+  }
+}
+
+spec fn verdict_of(holds: Bool?) -> Verdict {
+  if holds is none { :unknown } else if holds == true { :inside } else { :outside }
+}
+
+// Frame `at` is at `at * 1_000_000 / rate` milliseconds.
+spec fn is_in_window(track: Track, at: Int, from: Int, to: Int) -> Bool? {
+  if not (0 <= at < track.frames.size) or track.frames[at] is none { return none }
+  from * track.rate <= at * 1_000_000 < to * track.rate
+}
+
+// There are `rate / 1000` steps in a second.
+spec fn is_still(track: Track, at: Int, below: Int) -> Bool? {
+  if not (1 <= at < track.frames.size) { return none }
+  geometry.distance(try track.frames[at - 1], try track.frames[at]) * track.rate < below * 1000
+}
 
 spec fn lost_frames_are_unknown(frames: [Point?], verdicts: [Verdict]) -> Bool {
   verdicts.size == frames.size and every at in 0..frames.size {
@@ -74,9 +113,20 @@ spec fn lost_frames_are_unknown(frames: [Point?], verdicts: [Verdict]) -> Bool {
   }
 }
 
+// Whether the mouse is still is known only at a tracked frame that follows another.
+spec fn unknown_just_without_a_step(frames: [Point?], verdicts: [Verdict]) -> Bool {
+  verdicts.size == frames.size and every at in 0..frames.size {
+    (verdicts[at] == :unknown) == (at == 0 or frames[at - 1] is none or frames[at] is none)
+  }
+}
+
+// ## Judging a track
+
 // Returns a verdict for each frame.
 pub fn Condition.judge(self, track: Track) -> List<Verdict> {
+  claim result == @verdicts(track)
   claim lost_frames_are_unknown(track.frames, result)
+  claim if @rule.value is :still(_) { unknown_just_without_a_step(track.frames, result) }
   claim terminates
 
   // allow(deep-input): a part is smaller than its whole, so `max_size` limits the depth.
@@ -89,7 +139,7 @@ pub fn Condition.judge(self, track: Track) -> List<Verdict> {
     :still(below) => judge_stillness(track, below)
     :bouts(part, at_least) => {
       var verdicts = part.judge(track)
-      keep_bouts(edit verdicts, (at_least * track.rate).ceil_div(1_000_000))
+      keep_bouts(edit verdicts, frames_lasting(at_least, track.rate))
       verdicts
     }
     :opposite(part) => part.judge(track).map(each => verdict.opposite(each))
@@ -104,11 +154,20 @@ pub fn Condition.judge(self, track: Track) -> List<Verdict> {
   }
 }
 
+// The fewest frames that last at least this long.
+fn frames_lasting(time: Milliseconds, rate: Millihertz) -> Int {
+  claim (result - 1) * 1_000_000 < time * rate <= result * 1_000_000
+
+  (time * rate).ceil_div(1_000_000)
+}
+
 // The larger goes first, so that only about ten lists are ever held at once, however deeply
 // conditions are nested.
 fn judge_pair(a: Condition, b: Condition, track: Track) -> (List<Verdict>, List<Verdict>) {
   claim lost_frames_are_unknown(track.frames, result.0)
   claim lost_frames_are_unknown(track.frames, result.1)
+  claim (result.0 == a.verdicts(track) and result.1 == b.verdicts(track))
+    or (result.0 == b.verdicts(track) and result.1 == a.verdicts(track))
 
   if a.size >= b.size { (a.judge(track), b.judge(track)) } else { (b.judge(track), a.judge(track)) }
 }
@@ -120,11 +179,7 @@ inline fn judge_positions(track: Track, holds: fn(Size, Point) -> Bool) -> List<
 }
 
 fn judge_stillness(track: Track, below: Speed) -> List<Verdict> {
-  // Whether the mouse is still is known only at a tracked frame that follows another.
-  claim result.size == track.frames.size and every at in 0..result.size {
-    (result[at] == :unknown)
-      == (at == 0 or track.frames[at - 1] is none or track.frames[at] is none)
-  }
+  claim unknown_just_without_a_step(track.frames, result)
 
   List.filled_by(track.frames.size, at => {
     length = step_length(track.frames, at) else return Verdict.unknown

@@ -32,3 +32,15 @@ pub table either(a: Verdict, b: Verdict) -> Verdict {
 // The order of two conditions doesn't matter, and "not both" is "one or the other isn't".
 claim every a: Verdict, b: Verdict { both(a, b) == both(b, a) and either(a, b) == either(b, a) }
 claim every a: Verdict, b: Verdict { opposite(both(a, b)) == either(opposite(a), opposite(b)) }
+
+// Claims about conditions use these tables, so this says what they mean without reading them.
+claim every a: Verdict, b: Verdict {
+  (both(a, b) == :inside) == (a == :inside and b == :inside)
+    and (both(a, b) == :outside) == (a == :outside or b == :outside)
+    and (either(a, b) == :inside) == (a == :inside or b == :inside)
+    and (either(a, b) == :outside) == (a == :outside and b == :outside)
+}
+
+claim every a: Verdict {
+  (opposite(a) == :inside) == (a == :outside) and (opposite(a) == :outside) == (a == :inside)
+}
