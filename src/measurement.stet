@@ -24,6 +24,8 @@ pub fn measure(frames: Frames, verdicts: [Verdict]) -> Measurement {
   claim result.outside == verdicts.count(each => each == :outside)
   claim result.unknown == verdicts.count(each => each == :unknown)
   claim result.distance == distance_before(frames, verdicts, frames.size)
+  claim are_the_visits(verdicts, result.visits)
+  claim are_plausible(verdicts, result.visits)
 
   Measurement {
     inside: verdicts.count(each => each == :inside),
@@ -36,15 +38,46 @@ pub fn measure(frames: Frames, verdicts: [Verdict]) -> Measurement {
 
 // ## Visits
 
-// A visit ends only at a frame that's outside, so lost tracking doesn't split one in two.
+// The inside frames before `end`, counting back to the last one that's outside. So a visit ends
+// only at a frame that's outside, and lost tracking neither splits one in two nor lengthens it.
+spec fn stay_before(verdicts: [Verdict], end: Int) -> Int {
+  claim result >= 0
+
+  if not (1 <= end <= verdicts.size) or verdicts[end - 1] == :outside { return 0 }
+  stay_before(verdicts, end - 1) + Int(verdicts[end - 1] == :inside)
+}
+
+spec fn begins_visit(verdicts: [Verdict], at: Int) -> Bool {
+  verdicts.get(at) == :inside and stay_before(verdicts, at) == 0
+}
+
+spec fn are_the_visits(verdicts: [Verdict], visits: Visits) -> Bool {
+  visits.count == range_list(0, verdicts.size).count(at => begins_visit(verdicts, at))
+    and (every end in 0..=verdicts.size { stay_before(verdicts, end) <= visits.longest })
+    and (any end in 0..=verdicts.size { stay_before(verdicts, end) == visits.longest })
+    and visits.first_at == verdicts.find(:inside)
+}
+
+// Each visit needs an inside frame, and each but the first needs the mouse to have left.
+spec fn are_plausible(verdicts: [Verdict], visits: Visits) -> Bool {
+  inside = verdicts.count(each => each == :inside)
+  (visits.count > 0) == verdicts.has(:inside)
+    and visits.count <= inside
+    and visits.count <= verdicts.count(each => each == :outside) + 1
+    and visits.longest <= inside
+}
+
 fn find_visits(verdicts: [Verdict]) -> Visits {
-  // Each visit needs an inside frame, and each but the first needs the mouse to have left.
-  claim (result.count > 0) == verdicts.has(:inside)
-  claim result.count <= verdicts.count(each => each == :inside)
-  claim result.count <= verdicts.count(each => each == :outside) + 1
+  claim are_the_visits(verdicts, result)
+  claim are_plausible(verdicts, result)
 
   var visits = Visits { first_at: verdicts.find(:inside) }, length: Size = 0
   for at, verdict in verdicts {
+    invariant length == stay_before(verdicts, at)
+    invariant visits.count == range_list(0, at).count(each => begins_visit(verdicts, each))
+    invariant every end in 0..=at { stay_before(verdicts, end) <= visits.longest }
+    invariant any end in 0..=at { stay_before(verdicts, end) == visits.longest }
+    invariant length <= visits.longest <= verdicts[..at].count(each => each == :inside)
     invariant length == 0 or visits.count > 0
     invariant visits.count <= verdicts[..at].count(each => each == :inside)
     invariant visits.count <= verdicts[..at].count(each => each == :outside) + Int(length > 0)
