@@ -1,5 +1,5 @@
 // Bouts: the stretches in which a condition held for long enough.
-import ./verdict { Verdict }
+import ./verdict { Verdict, is_vaguer }
 
 // Leaves inside only the runs of at least `min_frames`. A shorter run becomes outside, or unknown
 // if the unknown frames around it could have made it long enough.
@@ -87,4 +87,11 @@ spec fn run_end(verdicts: [Verdict], at: Int, is_in_run: fn(Verdict) -> Bool) ->
 
   if at == verdicts.size or not is_in_run(verdicts[at]) { return at }
   run_end(verdicts, at + 1, is_in_run)
+}
+
+// Knowing less about some frames can't make a bout, or rule one out.
+pub proof fn bouts_get_vaguer(vague: [Verdict], clear: [Verdict], at: Int, min_frames: Int) {
+  require is_vaguer(vague, clear), 0 <= at < clear.size
+  claim bout_verdict(vague, at, min_frames) == :unknown
+    or bout_verdict(vague, at, min_frames) == bout_verdict(clear, at, min_frames)
 }

@@ -5,8 +5,8 @@
 import ./bouts { bout_verdict, keep_bouts }
 import ./geometry { Length, Point }
 import ./refusal { Refusal }
-import ./track { Millihertz, Track, step_length }
-import ./verdict { Verdict }
+import ./track { Millihertz, Track, has_lost_frames, step_length }
+import ./verdict { Verdict, is_vaguer }
 import ./zone { Zone }
 
 // This bounds the work for each frame, which could otherwise double with every new handle.
@@ -185,4 +185,30 @@ fn judge_stillness(track: Track, below: Speed) -> List<Verdict> {
     length = step_length(track.frames, at) else return Verdict.unknown
     Verdict.of(length * track.rate < below * 1000)
   })
+}
+
+// ## Lost tracking
+
+// Losing frames can make a verdict unknown, but never makes it inside or outside.
+pub proof fn Condition.gets_vaguer(self, damaged: Track, whole: Track) {
+  require damaged.rate == whole.rate, has_lost_frames(damaged.frames, whole.frames)
+  claim is_vaguer(@verdicts(damaged), @verdicts(whole))
+
+  match @rule.value {
+    :bouts(part, at_least) => {
+      part.gets_vaguer(damaged, whole)
+      min_frames = frames_lasting(at_least, whole.rate)
+      prove every at in 0..whole.frames.size {
+        @verdicts(damaged)[at] == :unknown or @verdicts(damaged)[at] == @verdicts(whole)[at]
+      } by {
+        bouts.bouts_get_vaguer(part.verdicts(damaged), part.verdicts(whole), at, min_frames)
+      }
+    }
+    :opposite(part) => part.gets_vaguer(damaged, whole)
+    :both(a, b) | :either(a, b) => {
+      a.gets_vaguer(damaged, whole)
+      b.gets_vaguer(damaged, whole)
+    }
+    :in_zone(_) | :near_wall(_, _) | :window(_, _) | :still(_) => {}
+  }
 }

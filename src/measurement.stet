@@ -1,7 +1,8 @@
 // What a track and its verdicts add up to.
+import ./condition { Condition }
 import ./geometry { Point }
-import ./track { Frames, step_length }
-import ./verdict { Verdict }
+import ./track { Frames, Track, has_lost_frames, step_length }
+import ./verdict { Verdict, is_vaguer }
 
 pub data Measurement {
   inside: Size,
@@ -47,12 +48,13 @@ spec fn stay_before(verdicts: [Verdict], end: Int) -> Int {
   stay_before(verdicts, end - 1) + Int(verdicts[end - 1] == :inside)
 }
 
-spec fn begins_visit(verdicts: [Verdict], at: Int) -> Bool {
-  verdicts.get(at) == :inside and stay_before(verdicts, at) == 0
+// A visit begins at an inside frame that doesn't continue a stay.
+spec fn visits_before(verdicts: [Verdict], end: Int) -> Int {
+  range_list(0, end).count(at => verdicts.get(at) == :inside and stay_before(verdicts, at) == 0)
 }
 
 spec fn are_the_visits(verdicts: [Verdict], visits: Visits) -> Bool {
-  visits.count == range_list(0, verdicts.size).count(at => begins_visit(verdicts, at))
+  visits.count == visits_before(verdicts, verdicts.size)
     and (every end in 0..=verdicts.size { stay_before(verdicts, end) <= visits.longest })
     and (any end in 0..=verdicts.size { stay_before(verdicts, end) == visits.longest })
     and visits.first_at == verdicts.find(:inside)
@@ -74,7 +76,7 @@ fn find_visits(verdicts: [Verdict]) -> Visits {
   var visits = Visits { first_at: verdicts.find(:inside) }, length: Size = 0
   for at, verdict in verdicts {
     invariant length == stay_before(verdicts, at)
-    invariant visits.count == range_list(0, at).count(each => begins_visit(verdicts, each))
+    invariant visits.count == visits_before(verdicts, at)
     invariant every end in 0..=at { stay_before(verdicts, end) <= visits.longest }
     invariant any end in 0..=at { stay_before(verdicts, end) == visits.longest }
     invariant length <= visits.longest <= verdicts[..at].count(each => each == :inside)
@@ -121,4 +123,54 @@ fn distance_inside(frames: Frames, verdicts: [Verdict]) -> Int {
   }
 
   total
+}
+
+// ## Lost tracking
+
+// Whatever is asked, losing frames never adds time inside or outside, distance or visits. The
+// longest visit can grow, though, if all the frames between two visits are lost.
+pub proof fn lost_tracking_adds_nothing(condition: Condition, damaged: Track, whole: Track) {
+  require damaged.rate == whole.rate, has_lost_frames(damaged.frames, whole.frames)
+  claim is_no_more(
+    measure(damaged.frames, condition.judge(damaged)),
+    measure(whole.frames, condition.judge(whole)),
+  )
+
+  condition.gets_vaguer(damaged, whole)
+  totals_shrink(
+    damaged.frames,
+    whole.frames,
+    condition.verdicts(damaged),
+    condition.verdicts(whole),
+    whole.frames.size,
+  )
+}
+
+spec fn is_no_more(less: Measurement, more: Measurement) -> Bool {
+  less.inside <= more.inside
+    and less.outside <= more.outside
+    and less.distance <= more.distance
+    and less.visits.count <= more.visits.count
+}
+
+// A visit that `clear` has begun may begin later in `vague`, so it's counted ahead of time.
+proof fn totals_shrink(
+  damaged: [Point?],
+  whole: [Point?],
+  vague: [Verdict],
+  clear: [Verdict],
+  end: Int,
+) {
+  require has_lost_frames(damaged, whole),
+    is_vaguer(vague, clear),
+    0 <= end <= clear.size,
+    clear.size == whole.size
+  claim distance_before(damaged, vague, end) <= distance_before(whole, clear, end)
+  claim vague[..end].count(each => each == :inside) <= clear[..end].count(each => each == :inside)
+  claim vague[..end].count(each => each == :outside) <= clear[..end].count(each => each == :outside)
+  claim visits_before(vague, end)
+      + Int(stay_before(vague, end) == 0 and stay_before(clear, end) > 0)
+    <= visits_before(clear, end)
+
+  if end > 0 { totals_shrink(damaged, whole, vague, clear, end - 1) }
 }

@@ -18,6 +18,11 @@ test "a gap doesn't split a visit, or lengthen it" {
   expect measured("11??11", "##??##").visits == Visits { count: 1, longest: 4, first_at: 0 }
 }
 
+test "two visits count as one if tracking was lost for the whole time between them" {
+  expect measured("11911", "##.##").visits == Visits { count: 2, longest: 2, first_at: 0 }
+  expect measured("11?11", "##?##").visits == Visits { count: 1, longest: 4, first_at: 0 }
+}
+
 test "the jump across a gap adds no distance" {
   expect measured("01?89", "##?##").distance == 2000
   expect measured("0?9?0", "#?#?#").distance == 0

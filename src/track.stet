@@ -25,3 +25,9 @@ pub fn step_length(frames: [Point?], at: Size) -> Int? {
   if at == 0 { return none }
   geometry.distance(try frames[at - 1], try frames[at])
 }
+
+// `damaged` is `whole` with tracking lost at any number of frames.
+pub spec fn has_lost_frames(damaged: [Point?], whole: [Point?]) -> Bool {
+  damaged.size == whole.size
+    and every at in 0..whole.size { damaged[at] is none or damaged[at] == whole[at] }
+}

@@ -44,3 +44,9 @@ claim every a: Verdict, b: Verdict {
 claim every a: Verdict {
   (opposite(a) == :inside) == (a == :outside) and (opposite(a) == :outside) == (a == :inside)
 }
+
+// Each verdict of `vague` is either unknown or the same as in `clear`.
+pub spec fn is_vaguer(vague: [Verdict], clear: [Verdict]) -> Bool {
+  vague.size == clear.size
+    and every at in 0..clear.size { vague[at] == :unknown or vague[at] == clear[at] }
+}
