@@ -15,3 +15,9 @@ test "there is room for a thousand groups" {
   expect groups.add("extra", empty_track("m1")) fails :too_many_groups
   groups.add("g0", empty_track("m2"))
 }
+
+test "animals are ordered byte by byte" {
+  var groups = Groups {}
+  for animal in ["m2", "é", "m10", "m1", "M1"] { groups.add("control", empty_track(animal)) }
+  expect groups.select("control", none).map(track => track.animal) == ["M1", "m1", "m10", "m2", "é"]
+}

@@ -6,7 +6,7 @@ must only panic explicitly
 
 import tasks
 import ./condition { Condition }
-import ./library { Tracks }
+import ./group { Tracks }
 import ./refusal { Refusal }
 
 pub const max_open = 256
