@@ -5,8 +5,13 @@ import cli
 import net
 import tasks
 import server/listener
-import ./library { Library }
+import ./library { Groups, Library }
+import ./session { Session }
 import ./talk
+
+// These functions claim what may be stored and removed, so there mustn't be another way to do that.
+claim never uses Groups.add except [Session.add_piece]
+claim never uses Groups.remove except [Session.answer]
 
 data Options is cli.Cli {
   listen: net.Address,  // where analysis tools connect

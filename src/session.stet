@@ -3,7 +3,8 @@ import shared_state
 import server/config
 import ./condition { Condition }
 import ./handles { Handle, Handles }
-import ./library { Library }
+import ./geometry { Point }
+import ./library { Groups, Library }
 import ./refusal { Refusal }
 import ./replies
 import ./requests { Call, Piece, Query }
@@ -22,6 +23,11 @@ pub fn Session.new() -> Session { Session {} }
 
 // Returns the reply, or none if a measurement has begun and will post its own.
 pub fn Session.answer(edit self, id: Int, call: Call) -> Text? fails Refusal {
+  // A track is removed only when that's asked for.
+  claim before Groups.remove(_, group, animal) {
+    call is :remove(of) and group == of.group and animal == of.animal
+  }
+
   match call {
     :upload(piece) => replies.done(id, @add_piece(piece))
     :groups => {
@@ -102,6 +108,31 @@ fn Session.job(self, id: Int, report: Report, query: Query) -> Job {
 
 // A piece that starts at frame 0 begins a new upload, in place of any that's unfinished.
 fn Session.add_piece(edit self, piece: Piece) -> replies.Uploaded {
+  // What's stored is the whole track that was sent, under the names that it was sent with.
+  claim before Groups.add(_, group, track) {
+    group == piece.group
+      and track.animal == piece.animal
+      and track.rate == units.rate(piece.fps)
+      and track.frames == frames_with(old @upload, piece)
+      and track.frames.size == (piece.frame_count else piece.frames.size)
+  }
+
+  // A piece only continues an upload of the same animal, at the same rate.
+  claim if succeeds and piece.start > 0 {
+    old @upload is some(earlier)
+      and is_of(earlier.header, piece)
+      and earlier.frames.size == piece.start
+  }
+
+  claim if succeeds { result.frames == frames_with(old @upload, piece).size }
+  claim if succeeds and result.stored { Groups.add returned _ and @upload is none }
+  claim if succeeds and not result.stored {
+    @upload is some(upload)
+      and is_of(upload.header, piece)
+      and upload.frames == frames_with(old @upload, piece)
+      and upload.frames.size < upload.header.frame_count
+  }
+
   header = Header {
     group: piece.group,
     animal: piece.animal,
@@ -124,4 +155,16 @@ fn Session.add_piece(edit self, piece: Piece) -> replies.Uploaded {
   }
 
   progress
+}
+
+// The frames that earlier pieces brought, and then this one's.
+spec fn frames_with(upload: Upload?, piece: Piece) -> [Point?] {
+  sent = piece.frames.map(frame => frame.map(position => units.point(position)))
+  if piece.start > 0 and upload is some(earlier) { earlier.frames + sent } else { sent }
+}
+
+spec fn is_of(header: Header, piece: Piece) -> Bool {
+  header.group == piece.group
+    and header.animal == piece.animal
+    and header.rate == units.rate(piece.fps)
 }

@@ -9,7 +9,11 @@ pub data Header { group: Name, animal: Name, rate: Millihertz, frame_count: Fram
 pub type Upload { pub readonly header: Header, pub readonly frames: List<Point?> = [] }
   claim @frames.size <= @header.frame_count
 
-pub fn Upload.new(header: Header) -> Upload { Upload { header } }
+pub fn Upload.new(header: Header) -> Upload {
+  claim result.header == header and result.frames.is_empty()
+
+  Upload { header }
+}
 
 // `start` is the number of the piece's first frame.
 pub fn Upload.add(edit self, header: Header, start: Int, piece: [Point?]) {
@@ -19,6 +23,7 @@ pub fn Upload.add(edit self, header: Header, start: Int, piece: [Point?]) {
       and start == old @frames.size
       and start + piece.size <= header.frame_count)
   claim @frames == if succeeds { old @frames + piece } else { old @frames }
+  claim @header == old @header
 
   if header != @header or start != @frames.size { fail Refusal.out_of_order }
   if piece.size > header.frame_count - start { fail Refusal.too_many_frames }
@@ -30,6 +35,8 @@ pub fn Upload.is_complete(self) -> Bool { @frames.size == @header.frame_count }
 pub fn Upload.into_track(take self) -> Track {
   // Nobody measures half a track.
   proved require @is_complete()
+  claim result.frames == old @frames and result.frames.size == old @header.frame_count
+  claim result.animal == old @header.animal and result.rate == old @header.rate
 
   var frames = take @frames
   frames.shrink_to_fit()
