@@ -6,13 +6,16 @@ const max_handles = 10_000
 
 pub type Handle = Int
 
-pub type Handles { conditions: Map<Handle, Condition> = Map(), next: Handle = 1 }
+pub type Handles { pub readonly conditions: Map<Handle, Condition> = Map(), next: Handle = 1 }
   // A number isn't used again, so a released handle can't come to mean something else.
   claim every handle, _ in @conditions { handle < @next }
 
 pub fn Handles.new() -> Handles { Handles {} }
 
 pub fn Handles.get(self, handle: Handle) -> Condition {
+  claim succeeds == @conditions.has(handle)
+  claim if succeeds { identical(result, @conditions[handle]) }
+
   @conditions.get(handle) else fail Refusal.no_such_handle
 }
 

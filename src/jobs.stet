@@ -3,6 +3,8 @@ import cores
 import semaphore
 import tasks
 import ./condition { Condition }
+import ./handles { Handles }
+import ./library { Library }
 import ./measurement { measure }
 import ./refusal { Refusal }
 import ./replies
@@ -20,6 +22,10 @@ shared port Turns = semaphore.Semaphore
 
 // Runs jobs as they're opened, until it's canceled.
 pub fn run_all() {
+  // A job looks nothing up, so what has been released or removed since can't matter.
+  claim never uses Handles.get
+  claim never uses Library
+
   with Turns = semaphore.Semaphore.new(max_animals_at_once) {
     tasks.workers(
       max_tasks: streaming.max_open,
@@ -52,6 +58,19 @@ fn wait_for_cancel(id: Int) {
 }
 
 fn stream(job: Job) {
+  // Each of the job's tracks is measured once, in order, against the job's own condition.
+  claim before post_totals(id, condition, track) {
+    job.report == :totals and is_next(job, post_totals.calls.size, id, condition, track)
+  }
+
+  claim before post_spans(id, condition, track) {
+    job.report == :spans and is_next(job, post_spans.calls.size, id, condition, track)
+  }
+
+  claim if succeeds {
+    post_totals.calls.size + post_spans.calls.size == job.tracks.size
+  }
+
   for track in job.tracks {
     semaphore.with_permit(Turns, () => match job.report {
       :totals => post_totals(job.id, job.condition, track.value)
@@ -60,7 +79,21 @@ fn stream(job: Job) {
   }
 }
 
+spec fn is_next(job: Job, done: Int, id: Int, condition: Condition, track: Track) -> Bool {
+  id == job.id
+    and identical(condition, job.condition)
+    and 0 <= done < job.tracks.size
+    and track == job.tracks[done].value
+}
+
 fn post_totals(id: Int, condition: Condition, track: Track) {
+  claim before Streams.post(reply) {
+    reply
+      == replies.result(id, replies.measured(track, measure(track.frames, condition.judge(track))))
+  }
+
+  claim if succeeds { Streams.post.calls.size == 1 }
+
   measured =
     cores.compute(() => measure(track.frames, condition.judge(track))) else fail Refusal.canceled
   post(replies.result(id, replies.measured(track, measured)))

@@ -7,11 +7,14 @@ import tasks
 import server/listener
 import ./library { Groups, Library }
 import ./session { Session }
+import ./streaming { Streams }
 import ./talk
 
-// These functions claim what may be stored and removed, so there mustn't be another way to do that.
+// The session claims when each of these calls is made, so nothing else may make one.
 claim never uses Groups.add except [Session.add_piece]
 claim never uses Groups.remove except [Session.answer]
+claim never uses Streams.open except [Session.answer]
+claim never uses Streams.cancel except [Session.answer]
 
 data Options is cli.Cli {
   listen: net.Address,  // where analysis tools connect

@@ -23,6 +23,30 @@ pub fn Session.new() -> Session { Session {} }
 
 // Returns the reply, or none if a measurement has begun and will post its own.
 pub fn Session.answer(edit self, id: Int, call: Call) -> Text? fails Refusal {
+  // A handle keeps its meaning until it's released itself.
+  claim every handle, meaning in old @handles.conditions {
+    (call is :release(release) and release.handle == handle)
+      or identical(@handles.conditions.get(handle), some(meaning))
+  }
+
+  // A measurement is given what its handle means now, and the tracks that were asked for.
+  claim before Streams.open(job) {
+    job.id == id and match call {
+      :measure(query) => job.report == :totals and is_for(job, query, old @handles)
+      :spans(query) => job.report == :spans and is_for(job, query, old @handles)
+      else => false
+    }
+  }
+
+  claim if succeeds and result is none { Streams.open returned _ }
+
+  // Only a cancel touches a running measurement, so a release or a removal can't.
+  claim before Streams.cancel(canceled) {
+    call is :cancel(cancel) and canceled == cancel.measurement
+  }
+
+  claim never uses Streams except [Streams.open, Streams.cancel]
+
   // A track is removed only when that's asked for.
   claim before Groups.remove(_, group, animal) {
     call is :remove(of) and group == of.group and animal == of.animal
@@ -78,6 +102,13 @@ pub fn Session.answer(edit self, id: Int, call: Call) -> Text? fails Refusal {
       replies.done(id, replies.Nothing {})
     }
   }
+}
+
+spec fn is_for(job: Job, query: Query, handles: Handles) -> Bool {
+  identical(handles.conditions.get(query.of), some(job.condition))
+    and any Groups.select(_, group, animal) returned tracks {
+      group == query.group and animal == query.animal and tracks == job.tracks
+    }
 }
 
 fn Session.create(edit self, id: Int, condition: Condition) -> Text {

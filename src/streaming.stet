@@ -43,6 +43,9 @@ pub type OpenStreams {
   outbox: Text = "",
   changed: tasks.Notify,
 }
+  // Nothing else cancels a measurement, or changes a job that's waiting.
+  claim every pub method except [cancel] { (old @canceled_ids).has_all(@canceled_ids) }
+  claim every pub method except [open, next_job] { identical(@new_jobs, old @new_jobs) }
 
 pub fn new() -> OpenStreams { OpenStreams { changed: tasks.Notify.new() } }
 
@@ -52,6 +55,12 @@ pub fn OpenStreams.changes(self) -> tasks.Notify { @changed }
 // ## For the connection's task
 
 pub fn OpenStreams.open(edit self, take job: Job) fails Refusal {
+  claim succeeds == (old @ids.size < max_open)
+  claim identical(
+    @new_jobs.items(),
+    (old @new_jobs).items() + if succeeds { [old job] } else { [] },
+  )
+
   if @ids.size >= max_open { fail Refusal.too_many_measurements }
   _ = @ids.add(job.id)
   @new_jobs.push_back(job)
@@ -60,6 +69,8 @@ pub fn OpenStreams.open(edit self, take job: Job) fails Refusal {
 
 // The measurement's own task sends its last reply, so that no result can follow that.
 pub fn OpenStreams.cancel(edit self, id: Int) fails Refusal {
+  claim every other in @canceled_ids { other == id or (old @canceled_ids).has(other) }
+
   if not @is_open(id) { fail Refusal.no_such_measurement }
   _ = @canceled_ids.add(id)
   @changed.wake_all()
@@ -78,7 +89,12 @@ pub fn OpenStreams.take_output(edit self) -> Text {
 
 // ## For the measurements' tasks
 
-pub fn OpenStreams.next_job(edit self) -> Job? { @new_jobs.pop_front() }
+pub fn OpenStreams.next_job(edit self) -> Job? {
+  claim identical(result, (old @new_jobs).items().first())
+  claim identical(@new_jobs.items(), (old @new_jobs).items()[Int(result is not none)..])
+
+  @new_jobs.pop_front()
+}
 
 pub fn OpenStreams.is_canceled(self, id: Int) -> Bool { @canceled_ids.has(id) }
 
