@@ -30,13 +30,23 @@ pub fn run_all() {
     tasks.workers(
       max_tasks: streaming.max_open,
       () => Streams.changes().wait_for_item(() => Streams.next_job()),
-      job => Streams.close(job.id, run(job)),
+      job => {
+        claim before Streams.close(id, reply) { id == job.id and run(job) returned reply }
+        claim Streams.close.calls.size == 1
+
+        Streams.close(job.id, run(job))
+      },
     )
   }
 }
 
 // Returns the job's last reply. There is one however it ends, or the client would wait forever.
 fn run(job: Job) -> Text {
+  // It's only called done if every animal's result was posted.
+  claim before replies.done<replies.Streamed>(id, streamed) {
+    id == job.id and streamed.animals == job.tracks.size and stream(job) returned _
+  }
+
   tasks.isolated(
     () => tasks.cancel_when(() => stream(job), () => wait_for_cancel(job.id))
   ) catch e {
@@ -100,6 +110,32 @@ fn post_totals(id: Int, condition: Condition, track: Track) {
 }
 
 fn post_spans(id: Int, condition: Condition, track: Track) {
+  // Each page begins where the one before ended, and is posted once.
+  claim before spans.page(verdicts, start, _) {
+    verdicts == condition.verdicts(track)
+      and Streams.post.calls.size == spans.page.calls.size
+      and if spans.page.calls.size == 0 {
+        start == 0
+      } else {
+        last spans.page returned page and start == page.end
+      }
+  }
+
+  claim before Streams.post(reply) {
+    last spans.page returned page
+      and reply == replies.result(id, replies.SpanList {
+        animal: track.animal,
+        spans: page.spans,
+        more: page.end < track.frames.size,
+      })
+  }
+
+  claim if succeeds {
+    Streams.post.calls.size == spans.page.calls.size
+      and last spans.page returned page
+      and page.end == track.frames.size
+  }
+
   verdicts = cores.compute(() => Frozen.of(condition.judge(track))) else fail Refusal.canceled
   var start: Size = 0
   loop {

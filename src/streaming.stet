@@ -47,6 +47,9 @@ pub type OpenStreams {
   claim every pub method except [cancel] { (old @canceled_ids).has_all(@canceled_ids) }
   claim every pub method except [open, next_job] { identical(@new_jobs, old @new_jobs) }
 
+  // A reply stays in the outbox until it's taken to be sent.
+  claim every pub method except [post, close, take_output] { @outbox == old @outbox }
+
 pub fn new() -> OpenStreams { OpenStreams { changed: tasks.Notify.new() } }
 
 // This is woken by every change.
@@ -83,6 +86,8 @@ pub fn OpenStreams.is_idle(self) -> Bool { @ids.is_empty() and @outbox.is_empty(
 pub fn OpenStreams.has_output(self) -> Bool { not @outbox.is_empty() }
 
 pub fn OpenStreams.take_output(edit self) -> Text {
+  claim result == old @outbox and @outbox.is_empty()
+
   if @has_output() { @changed.wake_all() }
   replace(edit @outbox, "")
 }
@@ -101,11 +106,15 @@ pub fn OpenStreams.is_canceled(self, id: Int) -> Bool { @canceled_ids.has(id) }
 pub fn OpenStreams.has_room(self) -> Bool { @outbox.size < full_outbox_size }
 
 pub fn OpenStreams.post(edit self, reply: Str) {
+  claim @outbox == old @outbox + reply
+
   @outbox.add(reply)
   @changed.wake_all()
 }
 
 pub fn OpenStreams.close(edit self, id: Int, last_reply: Str) {
+  claim @outbox == old @outbox + last_reply and not @is_open(id)
+
   @ids.swap_remove(id)
   @canceled_ids.swap_remove(id)
   @post(last_reply)
