@@ -40,6 +40,21 @@ pub data Measured {
 pub Measured is Json { writes_null = true }
 
 pub fn measured(track: Track, measurement: Measurement) -> Measured {
+  claim result.animal == track.animal and result.frames == track.frames.size
+  claim result.inside == measurement.inside
+    and result.outside == measurement.outside
+    and result.unknown == measurement.unknown
+    and result.visits == measurement.visits.count
+
+  claim result.distance.units == measurement.distance
+  claim is_time_of(result.seconds, measurement.inside, track)
+  claim is_time_of(result.longest_visit, measurement.visits.longest, track)
+  claim if measurement.visits.first_at is some(frame) {
+    result.first_visit_at is some(time) and is_time_of(time, frame, track)
+  } else {
+    result.first_visit_at is none
+  }
+
   Measurement { inside, outside, unknown, visits, distance } = measurement
   Measured {
     animal: track.animal,
@@ -53,6 +68,11 @@ pub fn measured(track: Track, measurement: Measurement) -> Measured {
     longest_visit: seconds(track, visits.longest),
     first_visit_at: visits.first_at.map(frame => seconds(track, frame)),
   }
+}
+
+// The time is within half a millisecond of how long the frames last.
+spec fn is_time_of(time: Thousandths, frames: Int, track: Track) -> Bool {
+  2 * (time.units * track.rate - frames * 1_000_000).abs() <= track.rate
 }
 
 // How long that many frames last, to the nearest millisecond.
