@@ -1,82 +1,199 @@
 // Checks generated conditions and tracks against a slow model, which is written from README.md and
-// looks at one frame at a time. Tracks lie along the x axis, and zone.tests covers the plane.
+// looks at one frame at a time. It does its geometry in floats, and by other methods than
+// zone.stet.
+import math { tau }
 import ./condition { Condition }
 import ./geometry { Coordinate, Point }
 import ./measurement { Measurement, Visits, measure }
 import ./track { Track }
 import ./verdict { Verdict }
+import ./zone
 
-type Small = Int where 0 <= it <= 5
-type Fps = Int where 1 <= it <= 3
+// ## What's generated
 
-// Lengths are in millimeters, and times in half seconds.
-type Question =
-  | circle(center: Small, radius: Small)
-  | near_circle(center: Small, radius: Small, within: Small)
-  | window(from: Small, length: Small)
-  | still(speed: Small)
-  | bouts(Question, at_least: Small)
+pub table Rate | millihertz: Int {
+  one          | 1000
+  two          | 2000
+  three        | 3000
+  ntsc         | 29_970
+  pal          | 25_000
+  time_lapse   | 333
+  high_speed   | 2_000_000
+}
+
+// The grid is small, so that the mouse often lands on an outline or stays where it is.
+pub type Millimeters = Int where -2 <= it <= 3
+pub data Spot { x: Millimeters, y: Millimeters }
+
+pub type HalfMillimeters = Int where 0 <= it <= 10
+pub type HalfFrames = Int where 0 <= it <= 15
+
+// A time or a speed is put at a threshold of some frame rate, or one thousandth above that.
+pub data Time { halves: HalfFrames, is_above: Bool }
+pub data Speed { step: Spot, is_above: Bool }
+
+pub fn Time.milliseconds(self, rate: Rate) -> Int {
+  @halves * 500_000 / rate.millihertz + Int(@is_above)
+}
+
+pub fn Speed.micrometers(self, rate: Rate) -> Int {
+  step_between(Spot { x: 0, y: 0 }, @step) * rate.millihertz / 1000 + Int(@is_above)
+}
+
+pub type Corners = List<Spot> where 3 <= it.size <= 8
+
+pub type Shape =
+  | circle(center: Spot, radius: HalfMillimeters)
+  | rectangle(Spot, Spot)
+  | polygon(Corners)
+
+pub type Question =
+  | in_zone(Shape)
+  | near_wall(Shape, within: HalfMillimeters)
+  | window(from: Time, length: Time)
+  | still(Speed)
+  | bouts(Question, at_least: Time)
   | opposite(Question)
   | both(Question, Question)
   | either(Question, Question)
 
-data Recording { fps: Fps, positions: List<Small?> }
+pub data Recording { rate: Rate, positions: List<Spot?> }
 
 // ## The real code
 
-fn on_axis(x: Small) -> Point { Point { x: Coordinate(x * 1000), y: 0 } }
+fn Spot.point(self) -> Point { Point { x: Coordinate(@x * 1000), y: Coordinate(@y * 1000) } }
 
 fn Recording.track(self) -> Track {
-  Track { animal: "m1", rate: @fps * 1000, frames: @positions.map(frame => frame.map(on_axis)) }
+  frames = @positions.map(frame => frame.map(spot => spot.point()))
+  Track { animal: "m1", rate: @rate.millihertz, frames }
 }
 
-fn Question.build(self) -> Condition {
+fn Shape.build(self) -> zone.Zone {
   match self {
-    :circle(center, radius) => condition.in_zone(:circle(on_axis(center), radius * 1000))
-    :near_circle(center, radius, within) =>
-      Question.circle(center, radius).build().near_wall(within * 1000)
-    :window(from, length) => condition.window(from * 500, (from + length) * 500)
-    :still(speed) => condition.still(speed * 1000)
-    :bouts(part, at_least) => part.build().bouts(at_least * 500)
-    :opposite(part) => part.build().opposite()
-    :both(a, b) => a.build().both(b.build())
-    :either(a, b) => a.build().either(b.build())
+    :circle(center, radius) => :circle(center.point(), radius * 500)
+    :rectangle(a, b) => zone.rectangle(a.point(), b.point())
+    :polygon(corners) => :polygon(corners.map(corner => corner.point()))
   }
 }
 
-// ## The model, in which none means unknown
+fn Question.build(self, rate: Rate) -> Condition {
+  match self {
+    :in_zone(shape) => condition.in_zone(shape.build())
+    :near_wall(shape, within) => condition.in_zone(shape.build()).near_wall(within * 500)
+    :window(from, length) => {
+      start = from.milliseconds(rate)
+      condition.window(start, start + length.milliseconds(rate))
+    }
+    :still(speed) => condition.still(speed.micrometers(rate))
+    :bouts(part, at_least) => part.build(rate).bouts(at_least.milliseconds(rate))
+    :opposite(part) => part.build(rate).opposite()
+    :both(a, b) => a.build(rate).both(b.build(rate))
+    :either(a, b) => a.build(rate).either(b.build(rate))
+  }
+}
+
+// ## The model of the plane
+
+// On this grid, two lengths that differ do so by far more than this.
+const float_error = 1e-9
+
+fn Spot.distance(self, x: F64, y: F64) -> F64 { (F64(@x) - x).hypot(F64(@y) - y) }
+
+// In whole micrometers.
+fn step_between(a: Spot, b: Spot) -> Int {
+  (a.distance(F64(b.x), F64(b.y)) * 1000.0).round().to_int() else panic("the grid is small")
+}
+
+fn Shape.edges(self) -> List<(Spot, Spot)> {
+  corners: List<Spot> = match self {
+    :circle(_, _) => []
+    :rectangle(a, b) => [a, Spot { x: a.x, y: b.y }, b, Spot { x: b.x, y: a.y }]
+    :polygon(all) => all
+  }
+
+  List.filled_by(corners.size, at => (corners[at], corners[(at + 1) % corners.size]))
+}
+
+fn distance_to_edge(a: Spot, b: Spot, spot: Spot) -> F64 {
+  (dx, dy) = (F64(b.x - a.x), F64(b.y - a.y))
+  along = F64(spot.x - a.x) * dx + F64(spot.y - a.y) * dy
+  way = if a == b { 0.0 } else { (along / (dx * dx + dy * dy)).clamp(0.0, 1.0) }
+  spot.distance(F64(a.x) + way * dx, F64(a.y) + way * dy)
+}
+
+fn Shape.is_near_wall(self, spot: Spot, within: HalfMillimeters) -> Bool {
+  limit = F64(within) / 2.0 + float_error
+  if self is :circle(center, radius) {
+    return (spot.distance(F64(center.x), F64(center.y)) - F64(radius) / 2.0).abs() <= limit
+  }
+
+  @edges().any(((a, b)) => distance_to_edge(a, b, spot) <= limit)
+}
+
+// A spot is enclosed once for each full turn that the outline makes around it.
+fn Shape.has(self, spot: Spot) -> Bool {
+  if @is_near_wall(spot, 0) { return true }
+  if self is :circle(center, radius) {
+    return spot.distance(F64(center.x), F64(center.y)) < F64(radius) / 2.0
+  }
+
+  var turns = 0.0
+  for (a, b) in @edges() {
+    turn = (spot.bearing(b) - spot.bearing(a)) / tau
+    turns += turn - turn.round()
+  }
+
+  (turns.round().to_int() else panic("there are few corners")) % 2 != 0
+}
+
+fn Spot.bearing(self, to: Spot) -> F64 { F64(to.y - @y).atan2(F64(to.x - @x)) }
+
+// ## The model of conditions, in which none means unknown
 
 fn Recording.step(self, at: Int) -> Int? {
   if at == 0 { return none }
-  ((try @positions[at]) - (try @positions[at - 1])).abs()
+  step_between(try @positions[at - 1], try @positions[at])
 }
 
-fn Question.answers(self, recording: Recording) -> List<Bool?> {
+// How long that many frames last. If that's a whole number, the float is exact.
+pub fn Recording.milliseconds(self, frames: Int) -> F64 {
+  F64(frames * 1_000_000) / F64(@rate.millihertz)
+}
+
+// The question's times and speeds are put at the thresholds of `rate`.
+pub fn Question.answers(self, rate: Rate, recording: Recording) -> List<Bool?> {
   parts: List<List<Bool?>> = match self {
-    :bouts(part, _) | :opposite(part) => [part.answers(recording)]
-    :both(a, b) | :either(a, b) => [a.answers(recording), b.answers(recording)]
-    :circle(_, _) | :near_circle(_, _, _) | :window(_, _) | :still(_) => []
+    :bouts(part, _) | :opposite(part) => [part.answers(rate, recording)]
+    :both(a, b) | :either(a, b) => [a.answers(rate, recording), b.answers(rate, recording)]
+    :in_zone(_) | :near_wall(_, _) | :window(_, _) | :still(_) => []
   }
 
-  List.filled_by(recording.positions.size, at => @answer(recording, parts, at))
+  List.filled_by(recording.positions.size, at => @answer(rate, recording, parts, at))
 }
 
-fn Question.answer(self, recording: Recording, parts: [List<Bool?>], at: Int) -> Bool? {
-  x = try recording.positions[at]
+fn Question.answer(self, rate: Rate, recording: Recording, parts: [List<Bool?>], at: Int) -> Bool? {
+  spot = try recording.positions[at]
   yeses = parts.count(part => part[at] == true)
   noes = parts.count(part => part[at] == false)
   match self {
-    :circle(center, radius) => (x - center).abs() <= radius
-    :near_circle(center, radius, within) => ((x - center).abs() - radius).abs() <= within
-    :window(from, length) => from * recording.fps <= 2 * at < (from + length) * recording.fps
-    :still(speed) => (try recording.step(at)) * recording.fps < speed
+    :in_zone(shape) => shape.has(spot)
+    :near_wall(shape, within) => shape.is_near_wall(spot, within)
+    :window(from, length) => {
+      start = from.milliseconds(rate)
+      F64(start) <= recording.milliseconds(at) < F64(start + length.milliseconds(rate))
+    }
+    :still(limit) => {
+      speed = F64((try recording.step(at)) * recording.rate.millihertz) / 1000.0
+      speed < F64(limit.micrometers(rate))
+    }
     :opposite(_) => not (try parts[0][at])
     :both(_, _) => if noes > 0 { false } else if yeses == 2 { true } else { none }
     :either(_, _) => if yeses > 0 { true } else if noes == 2 { false } else { none }
     :bouts(_, at_least) => {
       if not (try parts[0][at]) { return false }
-      is_surely_long = 2 * run_around(parts[0], at, if_unknown: false) >= at_least * recording.fps
-      may_be_long = 2 * run_around(parts[0], at, if_unknown: true) >= at_least * recording.fps
+      needed = F64(at_least.milliseconds(rate))
+      is_surely_long = recording.milliseconds(run_around(parts[0], at, if_unknown: false)) >= needed
+      may_be_long = recording.milliseconds(run_around(parts[0], at, if_unknown: true)) >= needed
       if is_surely_long { true } else if may_be_long { none } else { false }
     }
   }
@@ -89,7 +206,7 @@ fn run_around(answers: [Bool?], at: Int, if_unknown: Bool) -> Int {
   last - first + 1
 }
 
-fn totals(recording: Recording, answers: [Bool?]) -> Measurement {
+pub fn totals(recording: Recording, answers: [Bool?]) -> Measurement {
   visits = answers
     .split_where(answer => answer == false)
     .map(stretch => stretch.count(answer => answer == true))
@@ -105,20 +222,56 @@ fn totals(recording: Recording, answers: [Bool?]) -> Measurement {
       longest: visits.max() else 0,
       first_at: answers.find(true),
     },
-    distance: steps.sum(step => step else 0) * 1000,
+    distance: steps.sum(step => step else 0),
   }
 }
+
+// ## Tests
 
 fn as_answer(verdict: Verdict) -> Bool? {
   if verdict == :unknown { none } else { verdict == :inside }
 }
 
-test "verdicts and totals agree with the model" (question: Question, recording: Recording) {
+fn expect_agreement(question: Question, recording: Recording) {
   track = recording.track()
-  verdicts = question.build().judge(track)
-  answers = question.answers(recording)
+  verdicts = question.build(recording.rate).judge(track)
+  answers = question.answers(recording.rate, recording)
   expect verdicts.map(as_answer) == answers
   expect measure(track.frames, verdicts) == totals(recording, answers)
+}
+
+test "verdicts and totals agree with the model" (question: Question, recording: Recording) {
+  expect_agreement(question, recording)
+}
+
+fn whole_grid() -> List<Spot?> {
+  List.filled_by(36, at => Spot { x: at % 6 - 2, y: at / 6 - 2 })
+}
+
+test "a zone and its wall agree with the model at every spot" (
+  shape: Shape,
+  within: HalfMillimeters,
+) {
+  tour = Recording { rate: :one, positions: whole_grid() }
+  expect_agreement(:in_zone(shape), tour)
+  expect_agreement(:near_wall(shape, within), tour)
+}
+
+test "where a polygon crosses itself, what's enclosed twice is outside" {
+  once: List<Spot> = [Spot { x: -2, y: -2 }, Spot { x: 3, y: -1 }, Spot { x: 0, y: 3 }]
+  twice = Shape.polygon(once + once)
+  expect not twice.build().contains(Spot { x: 0, y: 0 }.point())
+  expect_agreement(:in_zone(twice), Recording { rate: :one, positions: whole_grid() })
+}
+
+test "a limit at the speed of any step, or just above it, agrees with the model" {
+  rate = each(Rate.all)
+  origin = Spot { x: 0, y: 0 }
+  for step in whole_grid().filter_map(spot => spot) {
+    there_and_back = Recording { rate, positions: [origin, step, origin] }
+    expect_agreement(:still(Speed { step, is_above: false }), there_and_back)
+    expect_agreement(:still(Speed { step, is_above: true }), there_and_back)
+  }
 }
 
 test "losing a frame can only make answers unknown, and never adds to a total" (
@@ -126,11 +279,12 @@ test "losing a frame can only make answers unknown, and never adds to a total" (
   recording: Recording,
 ) {
   whole = recording.track()
-  before = question.build().judge(whole)
+  built = question.build(recording.rate)
+  before = built.judge(whole)
   for lost in 0..whole.frames.size {
     var damaged = copy whole
     damaged.frames[lost] = none
-    after = question.build().judge(damaged)
+    after = built.judge(damaged)
     for at, verdict in after { expect verdict == :unknown or verdict == before[at] }
 
     (more, less) = (measure(whole.frames, before), measure(damaged.frames, after))
