@@ -2,6 +2,7 @@
 import json
 import tasks
 import server/scenarios { checkpoint, close, send_sigterm, wait, write_bytes }
+import ./model { Question, Rate, Recording, Shape, Spot }
 
 fn with_server(scenario: fn()) {
   scenarios.run(main, settings: ["--listen", "127.0.0.1:8090"], scenario)
@@ -354,6 +355,160 @@ test "a connection may have 256 measurements in progress" with scenarios {
     expect replies.count(reply => error_of(reply) == "canceled") == 256
     expect replies_to(258, replies).map(reply => error_of(reply)) == ["too_many_measurements"]
   })
+}
+
+// ## What a client reads, against the slow model
+
+// Writes a number of thousandths with three decimal places.
+fn decimal(thousandths: Int) -> Text { "{thousandths / 1000}.{(thousandths % 1000).zero_pad(3)}" }
+
+fn position(spot: Spot) -> Text { "[{spot.x},{spot.y}]" }
+
+fn upload_in_pieces(animal: Str, recording: Recording, piece_size: Int) {
+  frames = recording.positions.map(frame => frame.map(position) else "null")
+  header = "\"group\":\"control\",\"animal\":\"{animal}\",\"frame_count\":{frames.size},"
+    + "\"fps\":{decimal(recording.rate.millihertz)}"
+  for start in 0..max(frames.size, 1) by piece_size {
+    end = min(start + piece_size, frames.size)
+    fields = "{header},\"start\":{start},\"frames\":[{frames[start..end].join(",")}]"
+    expect send("lab", request(1, "upload", fields))
+      == "\{\"id\":1,\"done\":\{\"frames\":{end},\"stored\":{end == frames.size}}}"
+  }
+}
+
+fn create_zone(shape: Shape) -> Int {
+  match shape {
+    :circle(center, radius) =>
+      create("a", "circle", "\"center\":{position(center)},\"radius\":{decimal(radius * 500)}")
+    :rectangle(a, b) => create("a", "rectangle", "\"from\":{position(a)},\"to\":{position(b)}")
+    :polygon(corners) => create("a", "polygon", "\"corners\":[{corners.map(position).join(",")}]")
+  }
+}
+
+// Makes a condition, and then releases the handles that it was made from.
+fn create_from(parts: [Int], call: Str, fields: Str) -> Int {
+  handle = create("a", call, fields)
+  for part in parts { expect error_of(send("a", release(part))) is none }
+  handle
+}
+
+fn ask(question: Question, rate: Rate) -> Int {
+  match question {
+    :in_zone(shape) => create_zone(shape)
+    :near_wall(shape, within) => {
+      of = create_zone(shape)
+      create_from([of], "near_wall", "\"of\":{of},\"within\":{decimal(within * 500)}")
+    }
+    :window(from, length) => {
+      start = from.milliseconds(rate)
+      end = start + length.milliseconds(rate)
+      create("a", "window", "\"from\":{decimal(start)},\"to\":{decimal(end)}")
+    }
+    :still(speed) => create("a", "still", "\"speed\":{decimal(speed.micrometers(rate))}")
+    :opposite(:still(speed)) =>
+      create("a", "moving", "\"speed\":{decimal(speed.micrometers(rate))}")
+    :opposite(part) => {
+      of = ask(part, rate)
+      create_from([of], "not", "\"of\":{of}")
+    }
+    :bouts(part, at_least) => {
+      of = ask(part, rate)
+      create_from([of], "bouts", "\"of\":{of},\"at_least\":{decimal(at_least.milliseconds(rate))}")
+    }
+    :both(a, b) | :either(a, b) => {
+      of = [ask(a, rate), ask(b, rate)]
+      create_from(
+        of,
+        if question is :both(_, _) { "all" } else { "any" },
+        "\"of\":[{of[0]},{of[1]}]",
+      )
+    }
+  }
+}
+
+fn seconds(recording: Recording, frames: Int) -> Text {
+  decimal(recording.milliseconds(frames).round().to_int() else panic("the track is short"))
+}
+
+fn expected_result(animal: Str, recording: Recording, answers: [Bool?]) -> Text {
+  totals = model.totals(recording, answers)
+  first = totals.visits.first_at.map(frame => seconds(recording, frame)) else "null"
+  "\{\"id\":2,\"result\":\{\"animal\":\"{animal}\",\"frames\":{answers.size},"
+    + "\"inside\":{totals.inside},\"outside\":{totals.outside},\"unknown\":{totals.unknown},"
+    + "\"seconds\":{seconds(recording, totals.inside)},\"distance\":{decimal(totals.distance)},"
+    + "\"visits\":{totals.visits.count},"
+    + "\"longest_visit\":{seconds(recording, totals.visits.longest)},\"first_visit_at\":{first}}}"
+}
+
+// Takes one animal's pages off the front of a reply to `spans`, and gives an answer for each frame.
+fn read_spans(edit replies: List<Text>, animal: Str) -> List<Bool?> {
+  var answers = List<Bool?>()
+  loop {
+    reply = replies.remove(0)
+    page = json.parse(reply)
+    expect page.at("result").at("animal").text() == animal
+    for span in page.at("result").at("spans").items() {
+      answer: Bool? = match span.at("verdict").text() {
+        "inside" => true
+        "outside" => false
+        "unknown" => none
+        else => panic("there are three verdicts")
+      }
+
+      (start, end) = (span.at("start").int(), span.at("end").int())
+      expect start == answers.size and start < end
+      expect start == 0 or answers[start - 1] != answer
+      answers.grow_to(end, answer)
+    }
+
+    if not page.at("result").at("more").bool() { return answers }
+  }
+}
+
+// Runs `measure` and `spans` together, and releases their handle as soon as they have begun.
+fn expect_replies_of_model(question: Question, recordings: [Recording], piece_size: Int) {
+  rate = recordings[0].rate
+  for at, recording in reverse recordings { upload_in_pieces("m{at}", recording, piece_size) }
+  handle = ask(question, rate)
+  list_spans = request(3, "spans", "\"of\":{handle}," + `"group":"control"`)
+  replies = send_all("a", [measure(2, handle), list_spans, release(handle)])
+
+  var results = replies_to(2, replies), pages = replies_to(3, replies)
+  for at, recording in recordings {
+    answers = read_spans(edit pages, "m{at}")
+    expect answers == question.answers(rate, recording)
+    expect results.remove(0) == expected_result("m{at}", recording, answers)
+  }
+
+  expect results == ["\{\"id\":2,\"done\":\{\"animals\":{recordings.size}}}"]
+  expect pages == ["\{\"id\":3,\"done\":\{\"animals\":{recordings.size}}}"]
+}
+
+data ShortRecording { recording: Recording } where recording.positions.size <= 30
+type Cohort = List<ShortRecording> where 1 <= it.size <= 3
+type PieceSize = Int where 1 <= it <= 30
+
+test "spans and measure agree with each other, and with the model" (
+  question: Question,
+  cohort: Cohort,
+  piece_size: PieceSize,
+) with scenarios {
+  recordings = cohort.map(each => each.recording)
+  with_server(() => expect_replies_of_model(question, recordings, piece_size))
+}
+
+test "they agree over several pages of spans, at every rate" with scenarios {
+  lap: List<Spot?> = [
+    Spot { x: 0, y: 0 },
+    Spot { x: 1, y: 2 },
+    none,
+    Spot { x: -1, y: 1 },
+    Spot { x: 3, y: 3 },
+  ]
+  recordings =
+    Rate.all.map(rate => Recording { rate, positions: List.filled_by(3001, at => lap[at % 5]) })
+  nest = Question.in_zone(:circle(Spot { x: 0, y: 1 }, 4))
+  with_server(() => expect_replies_of_model(nest, recordings, piece_size: 700))
 }
 
 // ## Connections
