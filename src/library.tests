@@ -21,3 +21,9 @@ test "animals are ordered byte by byte" {
   for animal in ["m2", "é", "m10", "m1", "M1"] { groups.add("control", empty_track(animal)) }
   expect groups.select("control", none).map(track => track.animal) == ["M1", "m1", "m10", "m2", "é"]
 }
+
+test "groups are listed in order of name" {
+  var groups = Groups {}
+  for name in ["treated", "Sham", "control"] { groups.add(name, empty_track("m1")) }
+  expect groups.names() == ["Sham", "control", "treated"]
+}

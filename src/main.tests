@@ -245,6 +245,58 @@ test "a stream to a slow reader holds up nobody, and keeps the tracks it began w
   })
 }
 
+test "a stream that's under way outlasts its handle, and the replacement of its tracks"
+    with scenarios {
+  with_server(() => {
+    animals = upload_large_group()
+
+    // One stream alone would fit in the buffers, and end before the release is read.
+    ids = [2, 3, 4]
+    send_unread("a", [request(1, "still", `"speed":1`)] + ids.map(id => measure(id, 1)))
+    expect error_of(send("lab", remove(animals[899]))) is none
+    expect error_of(send("lab", upload(animals[899], "[[0,0],[9,9]]"))) is none
+
+    replies = send_all("a", [release(1), request(1, "moving", `"speed":1`)])
+    released_at = replies.find(`{"id":1,"done":{}}`) else panic("the release wasn't answered")
+    for id in ids {
+      expect replies_to(id, replies[..released_at]).size > 0
+      expect replies_to(id, replies[released_at..]).size > 1
+      expect_whole_stream(replies_to(id, replies), animals, inside: 1)
+    }
+  })
+}
+
+// Uploads a track of four frames in two pieces, in which the mouse goes `tool + 1` mm twice.
+fn upload_halves(tool: Int) -> Text {
+  step = tool + 1
+  _ = send("tool-{tool}", piece("m1", 0, "[[0,0],[{step},0]]"))
+  send("tool-{tool}", piece("m1", 2, "[[0,0],null]"))
+}
+
+test "while tools race to upload in pieces, only one whole track is ever measured" with scenarios {
+  with_server(() => {
+    expect create("a", "window", `"from":0,"to":9`) == 1
+    (uploads, measurements) = simulate(
+      only: [],
+      () => tasks.all(
+        () => tasks.map_index(3, upload_halves),
+        () => List.filled_by(4, _ => send_all("a", [measure(2, 1)])[0]),
+      ),
+    )
+
+    expect uploads.count(reply => error_of(reply) == "track_exists") == 2
+    winner =
+      uploads.find_where(reply => reply.contains(`"stored":true`)) else panic("none was stored")
+    whole = `"frames":4,"inside":3,"outside":0,"unknown":1,"seconds":3.000,`
+      + "\"distance\":{2 * (winner + 1)}.000,"
+    expect error_of(measurements[0]) == "no_such_group"
+    expect measurements[3].contains(whole)
+    for reply in measurements {
+      expect error_of(reply) == "no_such_group" or reply.contains(whole)
+    }
+  })
+}
+
 test "spans cover each track" with scenarios {
   with_server(() => {
     _ = send_all("a", [upload("m1", "[[0,0],[3,4],null,[9,9]]"), upload("m2", "[]")])
