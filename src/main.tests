@@ -105,6 +105,7 @@ test "every connection sees the tracks, in order of name, until they're removed"
     expect error_of(send("b", remove("m1"))) == "no_such_animal"
     expect error_of(send("b", remove("m2"))) is none
     expect error_of(send("a", list_tracks)) == "no_such_group"
+    expect error_of(send("b", remove("m2"))) == "no_such_group"
     expect send("a", list_groups) == `{"id":2,"done":{"groups":[]}}`
   })
 }
@@ -383,6 +384,18 @@ test "a canceled measurement ends early, leaves the others alone and frees its i
 
     expect error_of(send("a", cancel(2))) == "no_such_measurement"
     expect_whole_stream(send_all("a", [measure(2, 1)]), animals, inside: 1)
+  })
+}
+
+test "spans can be canceled between two pages of a track" with scenarios {
+  with_server(() => {
+    _ = send("a", upload("m1", "[{List.filled(10_000, "[0,0],null").join(",")}]"))
+    list_spans = request(2, "spans", `"of":1,"group":"control"`)
+    send_unread("a", [request(1, "window", `"from":0,"to":20000`), list_spans])
+    replies = replies_to(2, send_all("a", [cancel(2)]))
+    expect 1 < replies.size < 20
+    expect replies[..replies.size - 1].all(page => page.ends_with(`"more":true}}`))
+    expect error_of(replies[replies.size - 1]) == "canceled"
   })
 }
 
