@@ -38,6 +38,8 @@ fn demote_short_runs(
     }
 
     if end < verdicts.size and is_in_run(verdicts[end]) { continue }
+
+    // The frames from `start` to `end` are one whole run.
     prove every at in start..end { run_length(old verdicts, at, is_in_run) == end - start }
     if end - start < min_frames {
       for at in start..end {

@@ -79,8 +79,6 @@ fn find_visits(verdicts: [Verdict]) -> Visits {
     invariant visits.count == visits_before(verdicts, at)
     invariant every end in 0..=at { stay_before(verdicts, end) <= visits.longest }
     invariant any end in 0..=at { stay_before(verdicts, end) == visits.longest }
-    invariant length <= visits.longest <= verdicts[..at].count(each => each == :inside)
-    invariant length == 0 or visits.count > 0
     invariant visits.count <= verdicts[..at].count(each => each == :inside)
     invariant visits.count <= verdicts[..at].count(each => each == :outside) + Int(length > 0)
 

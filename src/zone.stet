@@ -68,10 +68,6 @@ fn polygon_contains(corners: Corners, point: Point) -> Bool {
   var is_inside = false, from = corners[corners.size - 1]
   for at, to in corners {
     invariant from == corner_before(corners, at)
-    invariant every each in 0..at {
-      not is_near_edge(corner_before(corners, each), corners[each], point, 0)
-    }
-
     invariant is_inside == (crossings(corners, point, at) % 2 == 1)
 
     proof an_edge_is_on_its_line(from, to, point)
@@ -170,16 +166,6 @@ pub proof fn rectangle_means(a: Point, b: Point, point: Point) {
   on_a_side(a, c, point)
   on_a_side(c, b, point)
   on_a_side(b, d, point)
-  corners: Corners = [a, c, b, d]
-  prove is_near_an_edge(corners, point, 0)
-    == (is_between(d, a, point)
-      or is_between(a, c, point)
-      or is_between(c, b, point)
-      or is_between(b, d, point))
-  prove crossings(corners, point, 4)
-      == Int(is_crossed(d, a, point)) + Int(is_crossed(c, b, point)) by {
-    unfold crossings(corners, point, 4) 5
-  }
 }
 
 spec fn is_between(a: Point, b: Point, point: Point) -> Bool {

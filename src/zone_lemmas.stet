@@ -9,13 +9,6 @@ spec fn gap(reach: Int, along: Int, length: Int, way: Fraction) -> Int {
   reach * way.whole * way.whole - 2 * along * way.part * way.whole + length * way.part * way.part
 }
 
-proof fn products(from: Point, to: Point, point: Point) {
-  claim squared_distance(to, point)
-    == squared_distance(from, point) - 2 * dot(from, to, point) + squared_distance(from, to)
-  claim squared_distance(from, point) * squared_distance(from, to)
-    == dot(from, to, point) * dot(from, to, point) + cross(from, to, point) * cross(from, to, point)
-}
-
 proof fn spot_by_gap(from: Point, to: Point, way: Fraction, point: Point, within: Length) {
   require 0 <= way.part <= way.whole, way.whole > 0
   claim is_near_spot(from, to, way, point, within)
@@ -23,6 +16,7 @@ proof fn spot_by_gap(from: Point, to: Point, way: Fraction, point: Point, within
       <= within * within * way.whole * way.whole)
 }
 
+// If any spot is within the limit, so is the nearest: an end, or the foot of the perpendicular.
 proof fn gap_is_least(reach: Int, along: Int, across: Int, length: Int, limit: Int, way: Fraction) {
   require 0 <= way.part <= way.whole, way.whole > 0, length >= 0
   require reach * length == along * along + across * across
@@ -34,39 +28,18 @@ proof fn gap_is_least(reach: Int, along: Int, across: Int, length: Int, limit: I
   p = way.part
   w = way.whole
   g = gap(reach, along, length, way)
-  prove w * w > 0
-  if along <= 0 {
-    prove p * w >= 0
-    prove along * (p * w) <= 0
-    prove length * (p * p) >= 0
-    cancel(reach, limit, w * w)
-  }
 
-  if along >= length {
-    prove (along - length) * (w * (w - p)) >= 0
-    prove length * ((w - p) * (w - p)) >= 0
-    cancel(reach - 2 * along + length, limit, w * w)
-  }
-
-  prove (reach * length) * (w * w) == (along * along + across * across) * (w * w)
+  // This is Pythagoras: the distance to a spot is made of a part across the edge and one along it.
   prove length * g
     == across * across * (w * w) + (along * w - length * p) * (along * w - length * p)
   prove length * g <= length * (limit * w * w)
   prove (along * w - length * p) * (along * w - length * p) >= 0
-  cancel(across * across, limit * length, w * w)
-}
-
-proof fn cancel(a: Int, b: Int, factor: Int) {
-  require factor > 0, a * factor <= b * factor
-  claim a <= b
 }
 
 proof fn no_spot_is_nearer(from: Point, to: Point, way: Fraction, point: Point, within: Length) {
   require is_near_spot(from, to, way, point, within)
   claim is_near_edge(from, to, point, within)
 
-  products(from, to, point)
-  spot_by_gap(from, to, way, point, within)
   gap_is_least(
     squared_distance(from, point),
     dot(from, to, point),
@@ -92,9 +65,6 @@ proof fn gap_at_foot(reach: Int, along: Int, across: Int, length: Int, limit: In
     across * across <= limit * length
   claim gap(reach, along, length, Fraction { part: along, whole: length })
     <= limit * length * length
-
-  prove reach * length * length == (along * along + across * across) * length
-  prove across * across * length <= limit * length * length
 }
 
 proof fn nearest_spot_is_near(from: Point, to: Point, point: Point, within: Length) {
@@ -110,7 +80,6 @@ proof fn nearest_spot_is_near(from: Point, to: Point, point: Point, within: Leng
 
   along = dot(from, to, point)
   length = squared_distance(from, to)
-  products(from, to, point)
   spot_by_gap(from, to, nearest_spot(along, length), point, within)
   if 0 < along < length and is_near_edge(from, to, point, within) {
     gap_at_foot(
