@@ -72,6 +72,7 @@ pub fn OpenStreams.open(edit self, take job: Job) fails Refusal {
 
 // The measurement's own task sends its last reply, so that no result can follow that.
 pub fn OpenStreams.cancel(edit self, id: Int) fails Refusal {
+  claim succeeds == (old self).is_open(id) and if succeeds { @is_canceled(id) }
   claim every other in @canceled_ids { other == id or (old @canceled_ids).has(other) }
 
   if not @is_open(id) { fail Refusal.no_such_measurement }
