@@ -22,6 +22,7 @@ The spec is a short brief. These are the decisions in it that change a result, o
 - A connection has one upload in progress. A piece that starts at frame 0 abandons it, and so does disconnecting.
 - A track may have no frames. A group exists only while it has a track.
 - Names are compared and ordered byte by byte, so `M1` isn't `m1`, and `m10` comes before `m2`.
+- Each step is rounded to 0.001 mm before it's added to a distance or turned into a speed. At 30 frames a second, that can move a speed by 0.015 mm/s.
 - Where a polygon crosses itself, a point is inside if it's enclosed an odd number of times.
 - A bout or a visit that's cut off by the start or end of the recording is judged by the part that was recorded.
 - A line with no `id`, one that's too long, or one with a running measurement's `id` gets an error with no `id`, and closes the connection.

@@ -98,16 +98,36 @@ On the longest track, a condition like the example's takes under a second, and t
 
 ## What's proved, and what's tested
 
-These are proved of the functions that compute the answers:
+The proofs begin at a request that has been parsed, and end at the values in a reply. They cover calls that return, so they don't rule out a panic, except in testing a point against a zone.
 
-- A lost frame is unknown for every condition, however it's combined.
-- `still` is unknown exactly at the first frame, at a lost one and just after a lost one. A bout never takes in a frame that was unknown or outside.
-- Distance is exactly the sum of the steps between neighboring tracked frames that end inside, so a gap adds nothing.
+**Verdicts**
+
+- Every frame of every track gets exactly the verdict that the table of handles gives it, however conditions are combined. That includes bouts, and times and speeds at any frame rate.
+- A lost frame is unknown for every condition. `still` is unknown exactly at the first frame, at a lost one and just after a lost one.
+- A circle or a rectangle contains just the points within it. A polygon contains its outline, and the points from which a ray crosses that an odd number of times. A point is near a wall just if some spot on the outline is that close.
+- That each call builds the condition that it names, from its own fields, is only tested.
+
+**Totals and spans**
+
 - The counts of frames inside, outside and unknown match the verdicts, and add up to the track's length.
-- A page of spans has no gap or overlap, and each span's frames all have its verdict.
-- There's a visit just if some frame is inside. There are never more visits than inside frames, or than one more than the outside frames.
-- Creating or releasing a handle leaves the others as they were, and a new handle gets a number that hasn't been used.
-- An upload takes a piece only if it's the next of that track, and becomes a track only when it's complete.
-- Testing a point against a zone can't overflow or crash.
+- Distance is exactly the sum of the steps between neighboring tracked frames that end inside, so a gap adds nothing.
+- The number of visits, the longest and the first are exact. A result carries these totals unchanged, with its times to the nearest millisecond.
+- Losing any of a track's frames can only turn verdicts into unknown. It never adds time inside, distance or visits, though it can join two visits into a longer one.
+- A track's pages of spans go from its first frame to its last with no gap or overlap, and come from the same verdicts as its totals.
 
-The rest is only tested. Whether a tracked frame is inside or outside, and the exact visits, are compared with a slow model on generated cases, and shapes are checked against examples. The real server runs on a simulated network to test its replies, the order and ending of streams, cancels, racing uploads, and that a release or a removal doesn't disturb a running measurement. A script tries the built server with the longest track, many clients and too little memory.
+**Handles and measurements**
+
+- A handle keeps its meaning until it's released itself, and a new handle gets a number that hasn't been used.
+- A measurement is given what its handle means, and the tracks that are there, when it's requested. It never looks up either again, and while its connection lasts, no request but its own `cancel` touches it. So a release or a removal can't disturb it.
+- It measures each of its tracks once, in order, and is called `done` only after all their results are queued to be sent.
+- That the measurement's task gets to run, that a cancel stops it, and that queued replies reach the socket in order are only tested.
+
+**Tracks**
+
+- An upload takes a piece only if it's the next of that track, and only a complete upload is stored. The stored track has the names, the rate and the frames that were sent, rounded to three decimal places.
+- A group holds each animal once, in order of name. A track is added just if its name is free and there's room, and adding or removing one leaves every other as it was. Only `remove` removes one.
+- These are proved of one request at a time. That tools which race each see a whole change is only tested, and so are the replies to `groups` and `tracks`.
+
+**Checked as the server runs:** the ranges of a request's fields, the room in memory, and any arithmetic that the compiler couldn't show to be safe.
+
+**Only tested,** besides the above, are reading and writing JSON, most refusals, and how connections end. A slow model, with its own geometry, is compared with the code on generated tracks in the plane, with polygons and at rates such as 29.97. The real server runs on a simulated network, where what `measure` and `spans` send is compared with that model too. Cancels, racing uploads, slow readers and a release in the middle of a stream are tested there. A script tries the built server with the longest track, many clients and too little memory.
