@@ -205,6 +205,17 @@ test "still while near the wall, for a group" with scenarios {
   })
 }
 
+test "a lost frame doesn't join two rests into a longer one" with scenarios {
+  with_server(() => {
+    _ = send("a", upload("seen", "[[0,0],[0,0],[0,0],[150,0],[300,0],[300,0],[300,0]]"))
+    _ = send("a", upload("unseen", "[[0,0],[0,0],[0,0],null,[300,0],[300,0],[300,0]]"))
+    [seen, unseen, _] = send_all("a", [measure(2, create("a", "still", `"speed":1`))])
+      else panic("expected two results and the end")
+    expect seen.contains(`"longest_visit":2.000,`)
+    expect unseen.contains(`"longest_visit":2.000,`)
+  })
+}
+
 test "a measurement can name one animal" with scenarios {
   with_server(() => {
     _ = send_all("a", [upload("m1", "[]"), upload("m2", "[[0,0],[0,0]]")])
