@@ -68,6 +68,17 @@ pub fn Condition.either(self, other: Condition) -> Condition {
 
 // ## What a condition means
 
+// Whether any part of it asks if the mouse is still, or moving.
+pub fn Condition.uses_speed(self) -> Bool {
+  // allow(deep-input): a part is smaller than its whole, so `max_size` limits the depth.
+  match @rule.value {
+    :still(_) => true
+    :bouts(part, _) | :opposite(part) => part.uses_speed()
+    :both(a, b) | :either(a, b) => a.uses_speed() or b.uses_speed()
+    :in_zone(_) | :near_wall(_, _) | :window(_, _) => false
+  }
+}
+
 // A verdict for each frame, as README.md describes it.
 pub spec fn Condition.verdicts(self, track: Track) -> [Verdict] {
   claim result.size == track.frames.size

@@ -125,14 +125,20 @@ fn distance_inside(frames: Frames, verdicts: [Verdict]) -> Int {
 
 // ## Lost tracking
 
-// Whatever is asked, losing frames never adds time inside or outside, distance or visits. The
-// longest visit can grow, though, if all the frames between two visits are lost.
+// Whatever is asked, losing frames never adds time inside or outside, distance or visits, and
+// it never lengthens the longest stillness or movement. The longest visit to a place can grow,
+// though, if all the frames between two visits are lost.
 pub proof fn lost_tracking_adds_nothing(condition: Condition, damaged: Track, whole: Track) {
   require damaged.rate == whole.rate, has_lost_frames(damaged.frames, whole.frames)
   claim is_no_more(
     measure(damaged.frames, condition.judge(damaged)),
     measure(whole.frames, condition.judge(whole)),
   )
+
+  claim if condition.uses_speed() {
+    measure(damaged.frames, condition.judge(damaged)).visits.longest
+      <= measure(whole.frames, condition.judge(whole)).visits.longest
+  }
 
   condition.gets_vaguer(damaged, whole)
   totals_shrink(

@@ -199,6 +199,12 @@ fn Question.answer(self, rate: Rate, recording: Recording, parts: [List<Bool?>],
   }
 }
 
+fn Question.asks_speed(self) -> Bool {
+  if self is :bouts(part, _) | :opposite(part) { return part.asks_speed() }
+  if self is :both(a, b) | :either(a, b) { return a.asks_speed() or b.asks_speed() }
+  self is :still(_)
+}
+
 fn run_around(answers: [Bool?], at: Int, if_unknown: Bool) -> Int {
   var first = at, last = at
   while first > 0 and (answers[first - 1] else if_unknown) { first -= 1 }
@@ -290,5 +296,6 @@ test "losing a frame can only make answers unknown, and never adds to a total" (
     (more, less) = (measure(whole.frames, before), measure(damaged.frames, after))
     expect less.distance <= more.distance
     expect less.visits.count <= more.visits.count
+    expect less.visits.longest <= more.visits.longest or not question.asks_speed()
   }
 }
