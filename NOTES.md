@@ -3,7 +3,7 @@
 ## Open questions
 The spec is a short brief. These are the decisions in it that change a result, or that the lab may want made differently.
 
-- **Does lost tracking split a visit?** Here it doesn't. A visit ends only at a frame that's known to be outside, so a flickering tracker can't inflate the count. The unknown frames add nothing to its duration. But if the mouse left and came back unseen, its two visits count as one, so lost tracking can make `longest_visit` longer.
+- **Does lost tracking split a visit?** Here it doesn't. A visit ends only at a frame that's known to be outside, so a flickering tracker can't inflate the count. The unknown frames add nothing to its duration. But if the mouse left and came back unseen, its two visits count as one, so lost tracking can make `longest_visit` longer for a zone. It can't for a condition with `still` or `moving` in it, where that's the longest run with no unknown frame, and a flickering tracker makes it shorter. Zones could be treated like that too.
 - **Is a lost frame inside a time window?** Here it's unknown, as it is for every other condition, although its time is known.
 - **Should positions be smoothed?** Here they aren't. Speed is taken from one frame to the next, so a tracker's jitter counts as movement unless the uploading tool filters it.
 - **Must tracks outlast the server?** Here they're kept in memory, since the lab has the recordings. After a restart they have to be uploaded again.

@@ -29,7 +29,7 @@ They are:
     {"id":3,"done":{"handle":2}}
     {"id":4,"done":{"handle":3}}
     {"id":5,"done":{"handle":4}}
-    {"id":6,"result":{"animal":"m1","frames":7,"inside":2,"outside":3,"unknown":2,"seconds":2.000,"distance":8.000,"visits":1,"longest_visit":2.000,"first_visit_at":2.000}}
+    {"id":6,"result":{"animal":"m1","frames":7,"inside":2,"outside":3,"unknown":2,"seconds":2.000,"distance":8.000,"visits":1,"longest_visit":1.000,"first_visit_at":2.000}}
     {"id":6,"done":{"animals":1}}
 
 ## The protocol
@@ -82,7 +82,8 @@ Measurements run concurrently, so their replies may be interleaved, and you can 
 - `seconds` is the time inside.
 - `distance` adds up the steps that lead from a tracked frame to the next frame, where that's inside.
 - `visits` counts the stays inside. Only an outside frame ends one.
-- `longest_visit` is the most time inside during one visit. `first_visit_at` is when the first began, or `null`.
+- `longest_visit` is the most time inside during one visit. If the condition has a `still` or a `moving` in it, it's the longest unbroken run of inside frames instead, since the mouse may have moved while it was lost.
+- `first_visit_at` is when the first visit began, or `null`.
 
 ### Limits
 
@@ -112,7 +113,7 @@ The proofs begin at a request that has been parsed, and end at the values in a r
 - The counts of frames inside, outside and unknown match the verdicts, and add up to the track's length.
 - Distance is exactly the sum of the steps between neighboring tracked frames that end inside, so a gap adds nothing.
 - The number of visits, the longest and the first are exact. A result carries these totals unchanged, with its times to the nearest millisecond.
-- Losing any of a track's frames can only turn verdicts into unknown. It never adds time inside, distance or visits, though it can join two visits into a longer one.
+- Losing any of a track's frames can only turn verdicts into unknown. It never adds time inside, distance or visits. It never lengthens `longest_visit` if the condition has a speed in it, though it can join two visits to a place into a longer one. Telling whether a condition has a speed in it is only tested.
 - A track's pages of spans go from its first frame to its last with no gap or overlap, and come from the same verdicts as its totals.
 
 **Handles and measurements**

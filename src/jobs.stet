@@ -5,7 +5,7 @@ import tasks
 import ./condition { Condition }
 import ./handles { Handles }
 import ./library { Library }
-import ./measurement { measure }
+import ./measurement { gaps_for, measure }
 import ./refusal { Refusal }
 import ./replies
 import ./spans
@@ -98,14 +98,16 @@ spec fn is_next(job: Job, done: Int, id: Int, condition: Condition, track: Track
 
 fn post_totals(id: Int, condition: Condition, track: Track) {
   claim before Streams.post(reply) {
-    reply
-      == replies.result(id, replies.measured(track, measure(track.frames, condition.judge(track))))
+    reply == replies.result(
+      id,
+      replies.measured(track, measure(track.frames, condition.judge(track), gaps_for(condition))),
+    )
   }
 
   claim if succeeds { Streams.post.calls.size == 1 }
 
-  measured =
-    cores.compute(() => measure(track.frames, condition.judge(track))) else fail Refusal.canceled
+  measured = cores.compute(() => measure(track.frames, condition.judge(track), gaps_for(condition)))
+    else fail Refusal.canceled
   post(replies.result(id, replies.measured(track, measured)))
 }
 

@@ -197,7 +197,7 @@ test "still while near the wall, for a group" with scenarios {
     both = create("a", "all", "\"of\":[{still},{wall}]")
     expect send_all("a", [measure(7, both)]) == [
       `{"id":7,"result":{"animal":"m1","frames":7,"inside":2,"outside":3,"unknown":2,`
-        + `"seconds":2.000,"distance":8.000,"visits":1,"longest_visit":2.000,"first_visit_at":2.000}}`,
+        + `"seconds":2.000,"distance":8.000,"visits":1,"longest_visit":1.000,"first_visit_at":2.000}}`,
       `{"id":7,"result":{"animal":"m2","frames":2,"inside":0,"outside":2,"unknown":0,`
         + `"seconds":0.000,"distance":0.000,"visits":0,"longest_visit":0.000,"first_visit_at":null}}`,
       `{"id":7,"done":{"animals":2}}`,
@@ -506,8 +506,13 @@ fn seconds(recording: Recording, frames: Int) -> Text {
   decimal(recording.milliseconds(frames).round().to_int() else panic("the track is short"))
 }
 
-fn expected_result(animal: Str, recording: Recording, answers: [Bool?]) -> Text {
-  totals = model.totals(recording, answers)
+fn expected_result(
+  animal: Str,
+  question: Question,
+  recording: Recording,
+  answers: [Bool?],
+) -> Text {
+  totals = model.totals(question, recording, answers)
   first = totals.visits.first_at.map(frame => seconds(recording, frame)) else "null"
   "\{\"id\":2,\"result\":\{\"animal\":\"{animal}\",\"frames\":{answers.size},"
     + "\"inside\":{totals.inside},\"outside\":{totals.outside},\"unknown\":{totals.unknown},"
@@ -553,7 +558,7 @@ fn expect_replies_of_model(question: Question, recordings: [Recording], piece_si
   for at, recording in recordings {
     answers = read_spans(edit pages, "m{at}")
     expect answers == question.answers(rate, recording)
-    expect results.remove(0) == expected_result("m{at}", recording, answers)
+    expect results.remove(0) == expected_result("m{at}", question, recording, answers)
   }
 
   expect results == ["\{\"id\":2,\"done\":\{\"animals\":{recordings.size}}}"]

@@ -14,49 +14,60 @@ pub data Measurement {
 
 pub data Visits {
   count: Size = 0,
-  longest: Size = 0,  // the inside frames of the visit that has the most
+  longest: Size = 0,  // the inside frames of the longest stay
   first_at: Size? = none,
 }
 
-pub fn measure(frames: Frames, verdicts: [Verdict]) -> Measurement {
+// What unknown frames do to a stay inside.
+pub type Gaps = bridged | end_a_stay
+
+// A mouse that's lost and found in a zone is taken to have stayed there. But it may have run a long
+// way unseen, so two rests are never joined into a longer one.
+pub fn gaps_for(condition: Condition) -> Gaps {
+  if condition.uses_speed() { :end_a_stay } else { :bridged }
+}
+
+pub fn measure(frames: Frames, verdicts: [Verdict], gaps: Gaps) -> Measurement {
   require verdicts.size == frames.size
   claim result.inside + result.outside + result.unknown == frames.size
   claim result.inside == verdicts.count(each => each == :inside)
   claim result.outside == verdicts.count(each => each == :outside)
   claim result.unknown == verdicts.count(each => each == :unknown)
   claim result.distance == distance_before(frames, verdicts, frames.size)
-  claim are_the_visits(verdicts, result.visits)
+  claim are_the_visits(verdicts, gaps, result.visits)
   claim are_plausible(verdicts, result.visits)
 
   Measurement {
     inside: verdicts.count(each => each == :inside),
     outside: verdicts.count(each => each == :outside),
     unknown: verdicts.count(each => each == :unknown),
-    visits: find_visits(verdicts),
+    visits: find_visits(verdicts, gaps),
     distance: distance_inside(frames, verdicts),
   }
 }
 
 // ## Visits
 
-// The inside frames before `end`, counting back to the last one that's outside. So a visit ends
-// only at a frame that's outside, and lost tracking neither splits one in two nor lengthens it.
-spec fn stay_before(verdicts: [Verdict], end: Int) -> Int {
+// The inside frames before `end`, counting back to the last one that ends a stay.
+spec fn stay_before(verdicts: [Verdict], end: Int, gaps: Gaps) -> Int {
   claim result >= 0
 
   if not (1 <= end <= verdicts.size) or verdicts[end - 1] == :outside { return 0 }
-  stay_before(verdicts, end - 1) + Int(verdicts[end - 1] == :inside)
+  if verdicts[end - 1] == :unknown and gaps == :end_a_stay { return 0 }
+  stay_before(verdicts, end - 1, gaps) + Int(verdicts[end - 1] == :inside)
 }
 
-// A visit begins at an inside frame that doesn't continue a stay.
+// A visit begins at an inside frame that doesn't continue a stay. Gaps are always bridged here, or
+// a flickering tracker would add visits.
 spec fn visits_before(verdicts: [Verdict], end: Int) -> Int {
-  range_list(0, end).count(at => verdicts.get(at) == :inside and stay_before(verdicts, at) == 0)
+  range_list(0, end)
+    .count(at => verdicts.get(at) == :inside and stay_before(verdicts, at, :bridged) == 0)
 }
 
-spec fn are_the_visits(verdicts: [Verdict], visits: Visits) -> Bool {
+spec fn are_the_visits(verdicts: [Verdict], gaps: Gaps, visits: Visits) -> Bool {
   visits.count == visits_before(verdicts, verdicts.size)
-    and (every end in 0..=verdicts.size { stay_before(verdicts, end) <= visits.longest })
-    and (any end in 0..=verdicts.size { stay_before(verdicts, end) == visits.longest })
+    and (every end in 0..=verdicts.size { stay_before(verdicts, end, gaps) <= visits.longest })
+    and (any end in 0..=verdicts.size { stay_before(verdicts, end, gaps) == visits.longest })
     and visits.first_at == verdicts.find(:inside)
 }
 
@@ -69,27 +80,35 @@ spec fn are_plausible(verdicts: [Verdict], visits: Visits) -> Bool {
     and visits.longest <= inside
 }
 
-fn find_visits(verdicts: [Verdict]) -> Visits {
-  claim are_the_visits(verdicts, result)
+fn find_visits(verdicts: [Verdict], gaps: Gaps) -> Visits {
+  claim are_the_visits(verdicts, gaps, result)
   claim are_plausible(verdicts, result)
 
-  var visits = Visits { first_at: verdicts.find(:inside) }, length: Size = 0
+  var visits = Visits { first_at: verdicts.find(:inside) }, is_visiting = false, length: Size = 0
   for at, verdict in verdicts {
-    invariant length == stay_before(verdicts, at)
+    invariant is_visiting == (stay_before(verdicts, at, :bridged) > 0)
+    invariant length == stay_before(verdicts, at, gaps)
     invariant visits.count == visits_before(verdicts, at)
-    invariant every end in 0..=at { stay_before(verdicts, end) <= visits.longest }
-    invariant any end in 0..=at { stay_before(verdicts, end) == visits.longest }
+    invariant every end in 0..=at { stay_before(verdicts, end, gaps) <= visits.longest }
+    invariant any end in 0..=at { stay_before(verdicts, end, gaps) == visits.longest }
     invariant visits.count <= verdicts[..at].count(each => each == :inside)
-    invariant visits.count <= verdicts[..at].count(each => each == :outside) + Int(length > 0)
+    invariant visits.count <= verdicts[..at].count(each => each == :outside) + Int(is_visiting)
+    invariant length <= visits.longest <= verdicts[..at].count(each => each == :inside)
+    invariant (visits.count > 0) == verdicts[..at].has(:inside)
+    invariant visits.count > 0 or not is_visiting
 
     match verdict {
       :inside => {
-        if length == 0 { visits.count += 1 }
+        if not is_visiting { visits.count += 1 }
+        is_visiting = true
         length += 1
         visits.longest = max(visits.longest, length)
       }
-      :outside => length = 0
-      :unknown => {}
+      :outside => {
+        is_visiting = false
+        length = 0
+      }
+      :unknown => if gaps == :end_a_stay { length = 0 }
     }
   }
 
@@ -131,13 +150,13 @@ fn distance_inside(frames: Frames, verdicts: [Verdict]) -> Int {
 pub proof fn lost_tracking_adds_nothing(condition: Condition, damaged: Track, whole: Track) {
   require damaged.rate == whole.rate, has_lost_frames(damaged.frames, whole.frames)
   claim is_no_more(
-    measure(damaged.frames, condition.judge(damaged)),
-    measure(whole.frames, condition.judge(whole)),
+    measure(damaged.frames, condition.judge(damaged), gaps_for(condition)),
+    measure(whole.frames, condition.judge(whole), gaps_for(condition)),
   )
 
   claim if condition.uses_speed() {
-    measure(damaged.frames, condition.judge(damaged)).visits.longest
-      <= measure(whole.frames, condition.judge(whole)).visits.longest
+    measure(damaged.frames, condition.judge(damaged), gaps_for(condition)).visits.longest
+      <= measure(whole.frames, condition.judge(whole), gaps_for(condition)).visits.longest
   }
 
   condition.gets_vaguer(damaged, whole)
@@ -173,8 +192,11 @@ proof fn totals_shrink(
   claim vague[..end].count(each => each == :inside) <= clear[..end].count(each => each == :inside)
   claim vague[..end].count(each => each == :outside) <= clear[..end].count(each => each == :outside)
   claim visits_before(vague, end)
-      + Int(stay_before(vague, end) == 0 and stay_before(clear, end) > 0)
+      + Int(stay_before(vague, end, :bridged) == 0 and stay_before(clear, end, :bridged) > 0)
     <= visits_before(clear, end)
+  claim every at in 0..=end {
+    stay_before(vague, at, :end_a_stay) <= stay_before(clear, at, :end_a_stay)
+  }
 
   if end > 0 { totals_shrink(damaged, whole, vague, clear, end - 1) }
 }

@@ -1,7 +1,7 @@
 import ./samples { verdicts_of, walk }
 
-fn measured(positions: Str, drawing: Str) -> Measurement {
-  measure(walk(positions).frames, verdicts_of(drawing))
+fn measured(positions: Str, drawing: Str, gaps: Gaps = :bridged) -> Measurement {
+  measure(walk(positions).frames, verdicts_of(drawing), gaps)
 }
 
 test "frames, visits and distance" {
@@ -21,6 +21,11 @@ test "a gap doesn't split a visit, or lengthen it" {
 test "two visits count as one if tracking was lost for the whole time between them" {
   expect measured("11911", "##.##").visits == Visits { count: 2, longest: 2, first_at: 0 }
   expect measured("11?11", "##?##").visits == Visits { count: 1, longest: 4, first_at: 0 }
+}
+
+test "where gaps end a stay, they still don't add a visit" {
+  expect measured("11?999", "##??##", :end_a_stay).visits
+    == Visits { count: 1, longest: 2, first_at: 0 }
 }
 
 test "the jump across a gap adds no distance" {

@@ -4,7 +4,7 @@
 import math { tau }
 import ./condition { Condition }
 import ./geometry { Coordinate, Point }
-import ./measurement { Measurement, Visits, measure }
+import ./measurement { Measurement, Visits, gaps_for, measure }
 import ./track { Track }
 import ./verdict { Verdict }
 import ./zone
@@ -212,11 +212,12 @@ fn run_around(answers: [Bool?], at: Int, if_unknown: Bool) -> Int {
   last - first + 1
 }
 
-pub fn totals(recording: Recording, answers: [Bool?]) -> Measurement {
+pub fn totals(question: Question, recording: Recording, answers: [Bool?]) -> Measurement {
   visits = answers
     .split_where(answer => answer == false)
     .map(stretch => stretch.count(answer => answer == true))
     .filter(length => length > 0)
+  runs = answers.split_where(answer => answer != true).map(run => run.size)
   steps =
     List.filled_by(answers.size, at => if answers[at] == true { recording.step(at) } else { none })
   Measurement {
@@ -225,7 +226,7 @@ pub fn totals(recording: Recording, answers: [Bool?]) -> Measurement {
     unknown: answers.count(answer => answer is none),
     visits: Visits {
       count: visits.size,
-      longest: visits.max() else 0,
+      longest: (if question.asks_speed() { runs.max() } else { visits.max() }) else 0,
       first_at: answers.find(true),
     },
     distance: steps.sum(step => step else 0),
@@ -240,10 +241,11 @@ fn as_answer(verdict: Verdict) -> Bool? {
 
 fn expect_agreement(question: Question, recording: Recording) {
   track = recording.track()
-  verdicts = question.build(recording.rate).judge(track)
+  built = question.build(recording.rate)
+  verdicts = built.judge(track)
   answers = question.answers(recording.rate, recording)
   expect verdicts.map(as_answer) == answers
-  expect measure(track.frames, verdicts) == totals(recording, answers)
+  expect measure(track.frames, verdicts, gaps_for(built)) == totals(question, recording, answers)
 }
 
 test "verdicts and totals agree with the model" (question: Question, recording: Recording) {
@@ -293,7 +295,8 @@ test "losing a frame can only make answers unknown, and never adds to a total" (
     after = built.judge(damaged)
     for at, verdict in after { expect verdict == :unknown or verdict == before[at] }
 
-    (more, less) = (measure(whole.frames, before), measure(damaged.frames, after))
+    more = measure(whole.frames, before, gaps_for(built))
+    less = measure(damaged.frames, after, gaps_for(built))
     expect less.distance <= more.distance
     expect less.visits.count <= more.visits.count
     expect less.visits.longest <= more.visits.longest or not question.asks_speed()
