@@ -1,59 +1,6 @@
 // Tries the built server on real sockets, with the longest track, many clients and a memory limit.
-// PROGRAM is its path, and PORT is a free port.
-import exec
 import net
-import settings
-import streams
-
-const longest_track = 10_000_000
-const piece_size = 100_000
-
-unique type Client { socket: net.Conn, lines: streams.LineReader }
-
-fn Client.new(port: net.Port) -> Client {
-  Client {
-    socket: net.connect("127.0.0.1", port),
-    lines: streams.LineReader.new_fail_fast(1 << 20),
-  }
-}
-
-fn Client.send(self, fields: Str) { @socket.add("\{\"id\":1,{fields}}\n") }
-
-fn Client.receive(edit self) -> Text {
-  if not @socket.next_line(edit @lines) { panic("the server closed the connection") }
-  @lines.line().utf8_lossy()
-}
-
-fn Client.expect_reply(edit self, part: Str) {
-  reply = @receive()
-  if not reply.contains(part) { panic("expected {part} in {reply}") }
-}
-
-// Uploads a mouse that steps 5 mm, is lost for a frame and starts again. Returns the last reply.
-fn Client.upload(edit self, group: Str, frame_count: Int) -> Text {
-  frames = List.filled(piece_size / 4, "[0,0],[0,0],[3,4],null").join(",")
-  var reply = ""
-  for start in 0..frame_count by piece_size {
-    @send(
-      `"call":"upload","animal":"m1","fps":25,`
-        + "\"group\":\"{group}\",\"start\":{start},\"frame_count\":{frame_count},\"frames\":[{frames}]"
-    )
-    reply = @receive()
-    if reply.contains(`"error"`) { break }
-  }
-
-  reply
-}
-
-fn Client.store(edit self, group: Str, frame_count: Int) {
-  reply = @upload(group, frame_count)
-  if not reply.contains(`"stored":true`) { panic("{group} wasn't stored: {reply}") }
-}
-
-fn Client.create_circle(edit self) {
-  @send(`"call":"circle","center":[0,0],"radius":5`)
-  @expect_reply(`"handle":1`)
-}
+import ./harness { Client, longest_track, piece_size, with_server }
 
 fn measure_the_longest_track(port: net.Port) {
   var client = Client.new(port)
@@ -99,17 +46,9 @@ fn fill_the_memory(port: net.Port) {
 }
 
 fn main() {
-  program = Env.get("PROGRAM") else panic("PROGRAM isn't set")
-  port = settings.port("PORT") else panic("PORT isn't set")
-  command = exec.any_program(program, ["--listen", "127.0.0.1:{port}"])
-  memory_limit = exec.EnvVar { name: "STET_MEMORY", value: "500M" }
-  start = exec.Start { output: :pipe, error: :inherit, settings: [memory_limit] }
-  :started(server) = exec.start(command, start) else panic("the server didn't start")
-  if Exec.stream(server, :output)?.next() is none { panic("the server didn't start") }
-
-  measure_the_longest_track(port)
-  serve_many_clients(port)
-  fill_the_memory(port)
-
-  if exec.stop(server, :term, 15s) is not :exited(0) { panic("the server didn't stop cleanly") }
+  with_server("500M", port => {
+    measure_the_longest_track(port)
+    serve_many_clients(port)
+    fill_the_memory(port)
+  })
 }

@@ -1,0 +1,76 @@
+// What the scripts share: a way to run the built server, and a client for it.
+import exec
+import net
+import settings
+import streams
+
+pub const longest_track = 10_000_000
+pub const piece_size = 100_000
+
+// Runs `script` against a new server, which then has to shut down within `grace`.
+// PROGRAM is the server's path, and PORT is a free port.
+pub fn with_server<E>(memory: Setting, grace: Duration = 15s, script: fn(net.Port) fails E) {
+  program = Env.get("PROGRAM") else panic("PROGRAM isn't set")
+  port = settings.port("PORT") else panic("PORT isn't set")
+  command = exec.any_program(program, ["--listen", "127.0.0.1:{port}"])
+  memory_limit = exec.EnvVar { name: "STET_MEMORY", value: memory }
+  start = exec.Start { output: :pipe, error: :inherit, settings: [memory_limit] }
+  :started(server) = exec.start(command, start) else panic("the server didn't start")
+  if Exec.stream(server, :output)?.next() is none { panic("the server didn't start") }
+
+  script(port)
+
+  if exec.stop(server, :term, grace) is not :exited(0) { panic("the server didn't stop cleanly") }
+}
+
+pub unique type Client { pub socket: net.Conn, lines: streams.LineReader }
+
+pub fn Client.new(port: net.Port) -> Client {
+  Client {
+    socket: net.connect("127.0.0.1", port),
+    lines: streams.LineReader.new_fail_fast(1 << 20),
+  }
+}
+
+pub fn Client.send(self, fields: Str) { @socket.add("\{\"id\":1,{fields}}\n") }
+
+pub fn Client.receive(edit self) -> Text {
+  if not @socket.next_line(edit @lines) { panic("the server closed the connection") }
+  @lines.line().utf8_lossy()
+}
+
+pub fn Client.expect_reply(edit self, part: Str) {
+  reply = @receive()
+  if not reply.contains(part) { panic("expected {part} in {reply}") }
+}
+
+// Uploads part of a mouse that steps 5 mm, is lost for a frame and starts again.
+pub fn Client.upload_piece(edit self, group: Str, start: Int, frame_count: Int) -> Text {
+  frames = List.filled(piece_size / 4, "[0,0],[0,0],[3,4],null").join(",")
+  @send(
+    `"call":"upload","animal":"m1","fps":25,`
+      + "\"group\":\"{group}\",\"start\":{start},\"frame_count\":{frame_count},\"frames\":[{frames}]"
+  )
+  @receive()
+}
+
+// Returns the last reply.
+pub fn Client.upload(edit self, group: Str, frame_count: Int) -> Text {
+  var reply = ""
+  for start in 0..frame_count by piece_size {
+    reply = @upload_piece(group, start, frame_count)
+    if reply.contains(`"error"`) { break }
+  }
+
+  reply
+}
+
+pub fn Client.store(edit self, group: Str, frame_count: Int) {
+  reply = @upload(group, frame_count)
+  if not reply.contains(`"stored":true`) { panic("{group} wasn't stored: {reply}") }
+}
+
+pub fn Client.create_circle(edit self) {
+  @send(`"call":"circle","center":[0,0],"radius":5`)
+  @expect_reply(`"handle":1`)
+}
