@@ -1,6 +1,7 @@
 // Has several tools compete for the built server's memory. Some may be refused, but each request
 // has to be answered, and a client panics if its connection is closed.
 import net
+import random
 import ./harness { Client, longest_track, piece_size, with_server }
 
 // Each of these would fit alone. Their pieces take turns.
@@ -19,4 +20,77 @@ fn upload_together(port: net.Port) {
   if stored == 0 or stored + refused != 3 { panic("the uploads ended with {replies}") }
 }
 
-fn main() { with_server("500M", upload_together) }
+// A tool that's partway through an upload, unless `sent` is `frame_count`.
+unique type Tool { client: Client, group: Text = "", sent: Int = 0, frame_count: Int = 0 }
+
+// With this much memory, it fits if little else is there.
+const crowded_memory = "300M"
+const largest_fit = 7_000_000
+
+fn expect_done_or_no_room(reply: Str) {
+  if not (reply.contains(`"done"`) or reply.contains(`"out_of_memory"`)) { panic("got {reply}") }
+}
+
+// Returns true if that stored the track.
+fn Tool.send_piece(edit self) -> Bool {
+  reply = @client.upload_piece(@group, @sent, @frame_count)
+  expect_done_or_no_room(reply)
+  @sent = if reply.contains(`"done"`) { @sent + piece_size } else { @frame_count }
+  reply.contains(`"stored":true`)
+}
+
+// They take about 4 MB.
+fn create_polygons(edit client: Client) {
+  corners = List.filled(1000, "[0,0]").join(",")
+  for _ in 0..500 {
+    client.send("\"call\":\"polygon\",\"corners\":[{corners}]")
+    expect_done_or_no_room(client.receive())
+  }
+}
+
+// Tools upload tracks of any size, abandon them, make handles and leave, in a drawn order.
+// Returns the groups that were stored.
+fn crowd(port: net.Port, seed: Int) -> List<Text> {
+  var rng = random.new(seed), stored = List<Text>()
+  var tools = List.filled_by(8, _ => Tool { client: Client.new(port) })
+  for step in 0..400 {
+    edit tool = tools[rng.below(tools.size)]
+    match rng.below(100) {
+      0 => tool = Tool { client: Client.new(port) }
+      1 => tool.sent = tool.frame_count
+      2..=5 => create_polygons(edit tool.client)
+      else => {
+        if tool.sent == tool.frame_count {
+          tool.group = "step{step}"
+          tool.sent = 0
+          tool.frame_count = (1 + rng.below(largest_fit / piece_size)) * piece_size
+        }
+
+        if tool.send_piece() { stored.push(tool.group) }
+      }
+    }
+  }
+
+  stored
+}
+
+// However the uploads ended, all of their room is given back.
+fn crowd_and_clear(port: net.Port, seed: Int) {
+  var client = Client.new(port)
+  for group in crowd(port, seed) { remove(edit client, group) }
+  client.store("largest", largest_fit)
+  remove(edit client, "largest")
+}
+
+fn remove(edit client: Client, group: Str) {
+  client.send(`"call":"remove","animal":"m1",` + "\"group\":\"{group}\"")
+  client.expect_reply(`"done"`)
+}
+
+fn main() {
+  with_server(crowded_memory, port => {
+    for seed in 0..2 { crowd_and_clear(port, seed) }
+  })
+
+  with_server("500M", upload_together)
+}
