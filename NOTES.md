@@ -29,4 +29,4 @@ The spec is a short brief. These are the decisions in it that change a result, o
 - A connection may be idle for any time. It's dropped after a minute of silence within a line, or a minute of leaving replies unread once the buffers are full.
 - A client that closes its sending side still gets the results of its measurements.
 - At SIGTERM, running measurements get up to 10 seconds to finish.
-- When memory is short, uploads and new handles are refused with `out_of_memory`. If several large uploads run out of it together, some of their connections are reset, and nothing of those tracks is stored.
+- When memory is short, uploads and new handles are refused with `out_of_memory`. Any piece may be refused, if other tools have used the room since the upload began. That upload is then dropped, so that the others can finish, and has to start again from frame 0.

@@ -4,8 +4,10 @@
 import cli
 import net
 import tasks
+import server/config
 import server/listener
 import ./library { Groups, Library }
+import ./memory
 import ./session { Session }
 import ./streaming { Streams }
 import ./talk
@@ -15,6 +17,9 @@ claim never uses Groups.add except [Session.add_piece]
 claim never uses Groups.remove except [Session.answer]
 claim never uses Streams.open except [Session.answer]
 claim never uses Streams.cancel except [Session.answer]
+
+// By itself, this overlooks unfinished uploads.
+claim never uses config.has_memory_for_growth except [memory.has_room]
 
 data Options is cli.Cli {
   listen: net.Address,  // where analysis tools connect

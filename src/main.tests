@@ -1,5 +1,6 @@
 // These tests run the real main on a simulated network and clock.
 import json
+import runtime
 import tasks
 import server/scenarios { checkpoint, close, send_sigterm, wait, write_bytes }
 import ./model { Question, Rate, Recording, Shape, Spot }
@@ -84,6 +85,19 @@ test "starting another track abandons an unfinished one" with scenarios {
   with_server(() => {
     _ = send_all("a", [piece("m1", 0, "[null,null]"), piece("m2", 0, "[null,null]")])
     expect error_of(send("a", piece("m1", 2, "[null,null]"))) == "out_of_order"
+  })
+}
+
+test "an upload that runs out of memory is dropped, and its connection carries on" with scenarios {
+  with_server(() => {
+    _ = send("a", piece("m1", 0, "[null,null]"))
+    runtime.simulate_memory_shortage(true)
+    expect error_of(send("a", piece("m1", 2, "[null,null]"))) == "out_of_memory"
+    expect error_of(send("a", request(1, "still", `"speed":1`))) == "out_of_memory"
+
+    runtime.simulate_memory_shortage(false)
+    expect error_of(send("a", piece("m1", 2, "[null,null]"))) == "out_of_order"
+    expect send("a", upload("m1", "[null]")).contains(`"stored":true`)
   })
 }
 

@@ -1,10 +1,10 @@
 // Carries out a connection's requests.
 import shared_state
-import server/config
 import ./condition { Condition }
 import ./handles { Handle, Handles }
 import ./geometry { Point }
 import ./library { Groups, Library }
+import ./memory
 import ./refusal { Refusal }
 import ./replies
 import ./requests { Call, Piece, Query }
@@ -13,11 +13,8 @@ import ./units
 import ./upload { Header, Upload }
 import ./zone
 
-// A frame takes 9 bytes. At the end of an upload, its list may be half empty, and is copied once.
-const peak_bytes_per_frame = 3 * 9
-
 // What belongs to one connection, and ends with it.
-pub type Session { handles: Handles = Handles.new(), upload: Upload? = none }
+pub unique type Session { handles: Handles = Handles.new(), upload: Upload? = none }
 
 pub fn Session.new() -> Session { Session {} }
 
@@ -112,7 +109,7 @@ spec fn is_for(job: Job, query: Query, handles: Handles) -> Bool {
 }
 
 fn Session.create(edit self, id: Int, condition: Condition) -> Text {
-  if not config.has_memory_for_growth() { fail Refusal.out_of_memory }
+  if not memory.has_room() { fail Refusal.out_of_memory }
   replies.done(id, replies.Created { handle: @handles.add(condition) })
 }
 
@@ -172,11 +169,12 @@ fn Session.add_piece(edit self, piece: Piece) -> replies.Uploaded {
   }
 
   if piece.start == 0 { @upload = Upload.new(header) }
-  if not config.has_memory_for_growth(peak_bytes_per_frame * header.frame_count) {
+  edit upload = @upload else fail Refusal.out_of_order
+  if not upload.has_room() {
+    @upload = none  // If they were kept, uploads could each hold the room that the others need.
     fail Refusal.out_of_memory
   }
 
-  edit upload = @upload else fail Refusal.out_of_order
   frames = piece.frames.map(frame => frame.map(position => units.point(position)))
   upload.add(header, piece.start, frames)
   progress = replies.Uploaded { frames: upload.frames.size, stored: upload.is_complete() }

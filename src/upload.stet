@@ -1,18 +1,32 @@
 // A track that's arriving in pieces, since a long one doesn't fit in a line.
 import ./geometry { Point }
+import ./memory { Share }
 import ./refusal { Refusal }
 import ./track { FrameCount, Millihertz, Name, Track }
+
+// A frame takes 9 bytes. The list of them may be half empty, and is copied once at the end.
+const held_bytes_per_frame = 2 * 9
+const peak_bytes_per_frame = 3 * 9
 
 // Every piece repeats this, so that it can't be added to the wrong track.
 pub data Header { group: Name, animal: Name, rate: Millihertz, frame_count: FrameCount }
 
-pub type Upload { pub readonly header: Header, pub readonly frames: List<Point?> = [] }
+pub unique type Upload {
+  pub readonly header: Header,
+  pub readonly frames: List<Point?> = [],
+  share: Share,
+}
   claim @frames.size <= @header.frame_count
 
 pub fn Upload.new(header: Header) -> Upload {
   claim result.header == header and result.frames.is_empty()
 
-  Upload { header }
+  Upload { header, share: Share.new() }
+}
+
+// Whether the rest of it fits in memory, beside what other uploads have sent so far.
+pub fn Upload.has_room(self) -> Bool {
+  memory.has_room(peak_bytes_per_frame * @header.frame_count - held_bytes_per_frame * @frames.size)
 }
 
 // `start` is the number of the piece's first frame.
@@ -28,6 +42,7 @@ pub fn Upload.add(edit self, header: Header, start: Int, piece: [Point?]) {
   if header != @header or start != @frames.size { fail Refusal.out_of_order }
   if piece.size > header.frame_count - start { fail Refusal.too_many_frames }
   @frames.extend(piece)
+  @share.resize(held_bytes_per_frame * @frames.size)
 }
 
 pub fn Upload.is_complete(self) -> Bool { @frames.size == @header.frame_count }
