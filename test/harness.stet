@@ -32,7 +32,7 @@ pub fn Client.new(port: net.Port) -> Client {
   }
 }
 
-pub fn Client.send(self, fields: Str) { @socket.add("\{\"id\":1,{fields}}\n") }
+pub fn Client.send(self, fields: Str, id: Int = 1) { @socket.add("\{\"id\":{id},{fields}}\n") }
 
 pub fn Client.receive(edit self) -> Text {
   if not @socket.next_line(edit @lines) { panic("the server closed the connection") }
