@@ -5,26 +5,44 @@ import tasks
 import ./harness { Client, with_server }
 
 // Asks for minutes of work, none of which has a result for many seconds.
-fn begin_long_measurements(edit client: Client) {
+fn begin_long_measurements(edit client: Client, call: Str) {
   corners = List.filled(1000, "[100,100]").join(",")
   client.send("\"call\":\"polygon\",\"corners\":[{corners}]")
   client.expect_reply(`"handle":1`)
   client.send(`"call":"near_wall","of":1,"within":1`)
   client.expect_reply(`"handle":2`)
-  for id in 2..=17 { client.send(`"call":"measure","of":2,"group":"long"`, id) }
+  for id in 2..=17 {
+    client.send("\"call\":\"{call}\"," + `"of":2,"group":"long"`, id)
+  }
 }
 
-fn leave(port: net.Port) {
+type Exit = closes | resets | closes_within_a_line | closes_one_side_first | sends_nonsense
+
+// The socket is closed as this returns.
+fn leave(port: net.Port, call: Str, exit: Exit) {
   var client = Client.new(port)
-  begin_long_measurements(edit client)
+  begin_long_measurements(edit client, call)
+  match exit {
+    :closes => {}
+    :resets => net.reset(client.socket)
+    :closes_within_a_line => client.socket.add(`{"id":1,`)
+    :closes_one_side_first => {
+      _ = Net.shutdown(client.socket)
+      _ = tasks.sleep(300ms)
+    }
+    :sends_nonsense => client.socket.add("goodbye\n")
+  }
 }
 
 // A shutdown would wait over 9 s for any measurement that's still running.
 fn main() {
-  with_server("500M", grace: 7s, port => {
+  with_server("2G", grace: 7s, port => {
     var lab = Client.new(port)
     lab.store("long", harness.longest_track)
-    leave(port)
+    for exit in Exit.all {
+      for call in ["measure", "spans"] { leave(port, call, exit) }
+    }
+
     _ = tasks.sleep(500ms)
   })
 }
