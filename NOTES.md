@@ -27,6 +27,6 @@ The spec is a short brief. These are the decisions in it that change a result, o
 - A bout or a visit that's cut off by the start or end of the recording is judged by the part that was recorded.
 - A line with no `id`, one that's too long, or one with a running measurement's `id` gets an error with no `id`, and closes the connection.
 - A connection may be idle for any time. It's dropped after a minute of silence within a line, or a minute of leaving replies unread once the buffers are full.
-- A client that closes its sending side still gets the results of its measurements.
+- A client that closes its sending side still gets the results of its measurements. One that has gone has them stopped within about 2 seconds.
 - At SIGTERM, running measurements get up to 10 seconds to finish.
 - When memory is short, uploads and new handles are refused with `out_of_memory`. Any piece may be refused, if other tools have used the room since the upload began. That upload is then dropped, so that the others can finish, and has to start again from frame 0.

@@ -34,7 +34,7 @@ They are:
 
 ## The protocol
 
-Each request and each reply is a line of JSON. A request has a whole-number `id` of your choosing, a `call` and that call's fields. It ends with one reply that has its `id` and either `done`, or an `error` and a `message`. The error is `invalid` for a missing, unknown or out-of-range field, and src/refusal.stet lists the others.
+Each request and each reply is a line of JSON. A request has a whole-number `id` of your choosing, a `call` and that call's fields. It ends with one reply that has its `id` and either `done`, or an `error` and a `message`. The error is `invalid` for a missing, unknown or out-of-range field, and src/refusal.stet lists the others. If you close your sending side while a measurement runs, a reply may begin with spaces: the server sends one for each second of waiting, to see that you're still there.
 
 Lengths are in millimeters and times in seconds, and every number is rounded to three decimal places. A position is `[x, y]`. Frames count from 0, and frame n is at n / fps seconds.
 

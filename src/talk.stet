@@ -9,6 +9,7 @@ import ./session { Session }
 import ./streaming { Streams }
 
 const max_line_size = 1 << 20
+const probe_interval = 1s
 
 pub const options: listener.Options = listener.Options {
   idle_timeout: forever,  // Handles end with their connection, so it has to outlast a long pause.
@@ -65,15 +66,18 @@ fn send_results(edit connection: listener.Connection) {
   if Streams.is_idle() { connection.mark_idle() }
 }
 
-// A client may close its sending side and go on reading. If it has really gone, a send will fail.
+// A client may close its sending side and go on reading. Only a send can show that it has really
+// gone, so while no result is ready it's sent spaces, which JSON allows before the next reply.
 fn send_remaining_results(edit connection: listener.Connection) {
   while not Streams.is_idle() {
     connection.flush()
-    if not Streams.changes().wait_until(forever, () => Streams.has_output()) {
+    if Streams.changes().wait_until(probe_interval, () => Streams.has_output()) {
+      send_results(edit connection)
+    } else if tasks.is_canceled() {
       fail listener.EndReason.aborted
+    } else {
+      connection.send(" ")
     }
-
-    send_results(edit connection)
   }
 }
 

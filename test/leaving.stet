@@ -1,16 +1,22 @@
 // Checks that the built server stops working for a tool that has gone. Work takes no time on the
 // simulated network, so only a script can show this.
+import json
 import net
 import tasks
 import ./harness { Client, with_server }
 
-// Asks for minutes of work, none of which has a result for many seconds.
-fn begin_long_measurements(edit client: Client, call: Str) {
-  corners = List.filled(1000, "[100,100]").join(",")
+// Makes handle 2, which takes longer to judge the more corners it has.
+fn create_wall(edit client: Client, corner_count: Size) {
+  corners = List.filled(corner_count, "[100,100]").join(",")
   client.send("\"call\":\"polygon\",\"corners\":[{corners}]")
   client.expect_reply(`"handle":1`)
   client.send(`"call":"near_wall","of":1,"within":1`)
   client.expect_reply(`"handle":2`)
+}
+
+// Asks for minutes of work, none of which has a result for many seconds.
+fn begin_long_measurements(edit client: Client, call: Str) {
+  create_wall(edit client, 1000)
   for id in 2..=17 {
     client.send("\"call\":\"{call}\"," + `"of":2,"group":"long"`, id)
   }
@@ -34,11 +40,22 @@ fn leave(port: net.Port, call: Str, exit: Exit) {
   }
 }
 
+// A tool that has only closed its sending side still gets its result, after a wait of seconds.
+fn stay_and_listen(edit client: Client) {
+  create_wall(edit client, 300)
+  client.send(`"call":"measure","of":2,"group":"long"`)
+  _ = Net.shutdown(client.socket)
+  reply = client.receive()
+  if json.parse(reply).at("result").at("outside").int() != 7_500_000 { panic("got {reply}") }
+  client.expect_reply(`"done"`)
+}
+
 // A shutdown would wait over 9 s for any measurement that's still running.
 fn main() {
   with_server("2G", grace: 7s, port => {
     var lab = Client.new(port)
     lab.store("long", harness.longest_track)
+    stay_and_listen(edit lab)
     for exit in Exit.all {
       for call in ["measure", "spans"] { leave(port, call, exit) }
     }
