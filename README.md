@@ -95,7 +95,7 @@ Measurements run concurrently, so their replies may be interleaved, and you can 
 | A connection | 10,000 handles, and 256 measurements in progress |
 | A condition | 1,000 parts, counting each use of a handle, each join and each corner of a zone |
 
-On the longest track, a condition like the example's takes under a second, and the most complex takes about 25 seconds. Large measurements queue for the cores, so several of those delay other clients' large ones.
+On the longest track, a condition like the example's takes under a second, and the most complex takes about 25 seconds. Large measurements queue for the cores. Addresses take turns, but tools at one address share a queue, so several of those can hold up its other large ones for a minute or more.
 
 ## What's proved, and what's tested
 
@@ -103,7 +103,7 @@ The proofs begin at a request that has been parsed, and end at the values in a r
 
 **Verdicts**
 
-- Every frame of every track gets exactly the verdict that the table of handles gives it, however conditions are combined. That includes bouts, and times and speeds at any frame rate.
+- Every frame of every track gets exactly the verdict that the table of handles gives it, however conditions are combined. That includes bouts, and times and speeds at any frame rate, where a speed is taken from a step that's rounded to 0.001 mm.
 - A lost frame is unknown for every condition. `still` is unknown exactly at the first frame, at a lost one and just after a lost one.
 - A circle or a rectangle contains just the points within it. A polygon contains its outline, and the points from which a ray crosses that an odd number of times. A point is near a wall just if some spot on the outline is that close.
 - That each call builds the condition that it names, from its own fields, is only tested.
@@ -131,4 +131,4 @@ The proofs begin at a request that has been parsed, and end at the values in a r
 
 **Checked as the server runs:** the ranges of a request's fields, the room in memory, and any arithmetic that the compiler couldn't show to be safe.
 
-**Only tested,** besides the above, are reading and writing JSON, most refusals, and how connections end. A slow model, with its own geometry, is compared with the code on generated tracks in the plane, with polygons and at rates such as 29.97. The real server runs on a simulated network, where what `measure` and `spans` send is compared with that model too. Cancels, racing uploads, slow readers and a release in the middle of a stream are tested there. A script tries the built server with the longest track, many clients and too little memory.
+**Only tested,** besides the above, are reading and writing JSON, most refusals, and how connections end. A slow model, with its own geometry, is compared with the code on generated tracks in the plane, with polygons and at rates such as 29.97. The real server runs on a simulated network, where what `measure` and `spans` send is compared with that model too. Cancels, racing uploads, slow readers and a release in the middle of a stream are tested there. Scripts try the built server with the longest track, many clients, tools that compete for too little memory, and tools that leave in the middle of a measurement.
