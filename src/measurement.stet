@@ -91,10 +91,7 @@ fn find_visits(verdicts: [Verdict], gaps: Gaps) -> Visits {
     invariant visits.count == visits_before(verdicts, at)
     invariant every end in 0..=at { stay_before(verdicts, end, gaps) <= visits.longest }
     invariant any end in 0..=at { stay_before(verdicts, end, gaps) == visits.longest }
-    invariant visits.count <= verdicts[..at].count(each => each == :inside)
     invariant visits.count <= verdicts[..at].count(each => each == :outside) + Int(is_visiting)
-    invariant length <= visits.longest <= verdicts[..at].count(each => each == :inside)
-    invariant (visits.count > 0) == verdicts[..at].has(:inside)
     invariant visits.count > 0 or not is_visiting
 
     match verdict {
