@@ -5,7 +5,7 @@
 import ./bouts { bout_verdict, keep_bouts }
 import ./geometry { Length, Point }
 import ./refusal { Refusal }
-import ./track { Millihertz, Track, has_lost_frames, step_length }
+import ./track { Millihertz, Track, has_lost_frames, span_length }
 import ./verdict { Verdict, is_vaguer }
 import ./zone { Zone }
 
@@ -19,7 +19,7 @@ type Rule =
   | in_zone(Frozen<Zone>)
   | near_wall(Frozen<Zone>, within: Length)
   | window(from: Milliseconds, to: Milliseconds)
-  | still(below: Speed)
+  | still(below: Speed, over: Milliseconds)
   | bouts(Condition, at_least: Milliseconds)
   | opposite(Condition)
   | both(Condition, Condition)
@@ -50,7 +50,7 @@ pub fn window(from: Milliseconds, to: Milliseconds) -> Condition {
   make(:window(from, to), 1)
 }
 
-pub fn still(below: Speed) -> Condition { make(:still(below), 1) }
+pub fn still(below: Speed, over: Milliseconds = 0) -> Condition { make(:still(below, over), 1) }
 
 pub fn Condition.bouts(self, at_least: Milliseconds) -> Condition {
   make(:bouts(self, at_least), @size + 1)
@@ -72,7 +72,7 @@ pub fn Condition.either(self, other: Condition) -> Condition {
 pub fn Condition.uses_speed(self) -> Bool {
   // allow(deep-input): a part is smaller than its whole, so `max_size` limits the depth.
   match @rule.value {
-    :still(_) => true
+    :still(_, _) => true
     :bouts(part, _) | :opposite(part) => part.uses_speed()
     :both(a, b) | :either(a, b) => a.uses_speed() or b.uses_speed()
     :in_zone(_) | :near_wall(_, _) | :window(_, _) => false
@@ -98,7 +98,8 @@ pub spec fn Condition.verdicts(self, track: Track) -> [Verdict] {
       frame => verdict_of(frame.map(point => zone.value.is_near_outline(point, within)))
     )
     :window(from, to) => frames.map(at => verdict_of(is_in_window(track, at, from, to)))
-    :still(below) => frames.map(at => verdict_of(is_still(track, at, below)))
+    :still(below, over) =>
+      frames.map(at => verdict_of(is_still(track, at, below, steps_in(over, track.rate))))
   }
 }
 
@@ -113,9 +114,16 @@ spec fn is_in_window(track: Track, at: Int, from: Int, to: Int) -> Bool? {
 }
 
 // There are `rate / 1000` steps in a second.
-spec fn is_still(track: Track, at: Int, below: Int) -> Bool? {
-  if not (1 <= at < track.frames.size) { return none }
-  geometry.distance(try track.frames[at - 1], try track.frames[at]) * track.rate < below * 1000
+spec fn is_still(track: Track, at: Int, below: Int, steps: Int) -> Bool? {
+  if position(track.frames, at) is none { return none }
+  from = try position(track.frames, at - steps.ceil_div(2))
+  to = try position(track.frames, at + steps.floor_div(2))
+  geometry.distance(from, to) * track.rate < below * 1000 * steps
+}
+
+// This is none if the frame is lost, or beyond the track.
+spec fn position(frames: [Point?], at: Int) -> Point? {
+  if 0 <= at < frames.size { frames[at] } else { none }
 }
 
 spec fn lost_frames_are_unknown(frames: [Point?], verdicts: [Verdict]) -> Bool {
@@ -124,10 +132,13 @@ spec fn lost_frames_are_unknown(frames: [Point?], verdicts: [Verdict]) -> Bool {
   }
 }
 
-// Whether the mouse is still is known only at a tracked frame that follows another.
-spec fn unknown_just_without_a_step(frames: [Point?], verdicts: [Verdict]) -> Bool {
+// Whether the mouse is still is known only at a tracked frame whose span has both ends tracked.
+spec fn unknown_just_without_a_span(frames: [Point?], steps: Int, verdicts: [Verdict]) -> Bool {
   verdicts.size == frames.size and every at in 0..frames.size {
-    (verdicts[at] == :unknown) == (at == 0 or frames[at - 1] is none or frames[at] is none)
+    (verdicts[at] == :unknown)
+      == (frames[at] is none
+        or position(frames, at - steps.ceil_div(2)) is none
+        or position(frames, at + steps.floor_div(2)) is none)
   }
 }
 
@@ -137,7 +148,10 @@ spec fn unknown_just_without_a_step(frames: [Point?], verdicts: [Verdict]) -> Bo
 pub fn Condition.judge(self, track: Track) -> List<Verdict> {
   claim result == @verdicts(track)
   claim lost_frames_are_unknown(track.frames, result)
-  claim if @rule.value is :still(_) { unknown_just_without_a_step(track.frames, result) }
+  claim if @rule.value is :still(_, over) {
+    unknown_just_without_a_span(track.frames, steps_in(over, track.rate), result)
+  }
+
   claim terminates
 
   // allow(deep-input): a part is smaller than its whole, so `max_size` limits the depth.
@@ -147,7 +161,7 @@ pub fn Condition.judge(self, track: Track) -> List<Verdict> {
       judge_positions(track, (_, point) => zone.value.is_near_outline(point, within))
     :window(from, to) =>
       judge_positions(track, (at, _) => from * track.rate <= at * 1_000_000 < to * track.rate)
-    :still(below) => judge_stillness(track, below)
+    :still(below, over) => judge_stillness(track, below, steps_in(over, track.rate))
     :bouts(part, at_least) => {
       var verdicts = part.judge(track)
       keep_bouts(edit verdicts, frames_lasting(at_least, track.rate))
@@ -172,6 +186,14 @@ fn frames_lasting(time: Milliseconds, rate: Millihertz) -> Int {
   (time * rate).ceil_div(1_000_000)
 }
 
+// The nearest whole number of steps, with halves rounded up, and at least 1.
+fn steps_in(time: Milliseconds, rate: Millihertz) -> Size {
+  claim result >= 1 and time * rate < result * 1_000_000 + 500_000
+  claim result == 1 or result * 1_000_000 - 500_000 <= time * rate
+
+  max((time * rate + 500_000) / 1_000_000, 1)
+}
+
 // The larger goes first, so that only about ten lists are ever held at once, however deeply
 // conditions are nested.
 fn judge_pair(a: Condition, b: Condition, track: Track) -> (List<Verdict>, List<Verdict>) {
@@ -189,12 +211,13 @@ inline fn judge_positions(track: Track, holds: fn(Size, Point) -> Bool) -> List<
   })
 }
 
-fn judge_stillness(track: Track, below: Speed) -> List<Verdict> {
-  claim unknown_just_without_a_step(track.frames, result)
+fn judge_stillness(track: Track, below: Speed, steps: Size) -> List<Verdict> {
+  claim unknown_just_without_a_span(track.frames, steps, result)
 
+  limit = i128(below) * 1000 * steps  // A high speed over a long span doesn't fit in an Int.
   List.filled_by(track.frames.size, at => {
-    length = step_length(track.frames, at) else return Verdict.unknown
-    Verdict.of(length * track.rate < below * 1000)
+    length = span_length(track.frames, at, steps) else return Verdict.unknown
+    Verdict.of(length * track.rate < limit)
   })
 }
 
@@ -220,6 +243,6 @@ pub proof fn Condition.gets_vaguer(self, damaged: Track, whole: Track) {
       a.gets_vaguer(damaged, whole)
       b.gets_vaguer(damaged, whole)
     }
-    :in_zone(_) | :near_wall(_, _) | :window(_, _) | :still(_) => {}
+    :in_zone(_) | :near_wall(_, _) | :window(_, _) | :still(_, _) => {}
   }
 }

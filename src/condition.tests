@@ -33,6 +33,16 @@ test "a mouse that's found where it was lost isn't known to have been still" {
   expect still(1000).opposite().draw("55??55") == "?.???."
 }
 
+test "a mouse that goes out and back within a span counts as still" {
+  expect still(1000, over: 2000).draw("0009000") == "?#.#.#?"
+}
+
+test "a span may be as long as the track" {
+  expect still(1000, over: 4000).draw("00000") == "??#??"
+  expect still(1000, over: 5000).draw("00000") == "?????"
+  expect still(1000, over: 5000).draw("") == ""
+}
+
 test "a bout lasts at least as long as was asked" {
   moving = still(1000).opposite()
   expect moving.bouts(2000).draw("0011234466") == "?...###..."

@@ -3,7 +3,7 @@ import json
 import runtime
 import tasks
 import server/scenarios { checkpoint, close, send_sigterm, wait, write_bytes }
-import ./model { Question, Rate, Recording, Shape, Spot }
+import ./model { Question, Rate, Recording, Shape, Spot, Time }
 
 fn with_server(scenario: fn()) {
   scenarios.run(main, settings: ["--listen", "127.0.0.1:8090"], scenario)
@@ -447,6 +447,68 @@ test "a connection may have 256 measurements in progress" with scenarios {
   })
 }
 
+// ## Freezing
+
+// Uploads the one animal, from each frame's x, or a dash where it's lost.
+fn upload_walk(xs: Str, fps: Int = 1) {
+  frames = xs.words().map(x => if x == "-" { "null" } else { "[{x},0]" }).join(",")
+  fields = `"group":"control","animal":"m1",` + "\"fps\":{fps},\"frames\":[{frames}]"
+  expect send("a", request(1, "upload", fields)).contains(`"stored":true`)
+}
+
+fn expect_totals(handle: Int, totals: Str) {
+  expect send_all("a", [measure(2, handle)])[0].contains(totals)
+}
+
+test "a speed over a span sees through jitter" with scenarios {
+  with_server(() => {
+    upload_walk("0 1 0 1 0 1")
+    expect draw(create("a", "still", `"speed":1`)) == "?....."
+    expect draw(create("a", "still", `"speed":1,"over":2`)) == "?####?"
+    expect_totals(
+      2,
+      `"seconds":4.000,"distance":4.000,"visits":1,"longest_visit":4.000,"first_visit_at":1.000`,
+    )
+  })
+}
+
+test "a span is the nearest number of steps, and at least one" with scenarios {
+  with_server(() => {
+    upload_walk("0 0 0 0 3 6 9", fps: 2)
+    expect draw(create("a", "still", `"speed":2,"over":1.25`)) == "??#...?"
+    expect draw(create("a", "still", `"speed":2,"over":1.249`)) == "?##...?"
+    expect draw(create("a", "still", `"speed":2,"over":1.2496`)) == "??#...?"
+    expect draw(create("a", "still", `"speed":2,"over":0`)) == "?###..."
+    expect draw(create("a", "moving", `"speed":2,"over":1.25`)) == "??.###?"
+    expect_totals(5, `"seconds":1.500,"distance":6.000,`)
+  })
+}
+
+test "only a frame and the ends of its span have to be tracked" with scenarios {
+  with_server(() => {
+    upload_walk("0 0 0 0 - 0 0 0 0 0")
+    expect draw(create("a", "still", `"speed":1,"over":4`)) == "???#?#?#??"
+    expect_totals(1, `"seconds":3.000,"distance":0.000,"visits":1,"longest_visit":1.000,`)
+    expect draw(create("a", "still", `"speed":1,"over":10000000`)) == "??????????"
+  })
+}
+
+const invalid_times: List<Text> = ["-1", "-0.0001", "10000001", `"1"`, "null", "true", "[1]"]
+
+test "an `over` that's not a time, or not on a speed, makes no handle" with scenarios {
+  with_server(() => {
+    expect create("a", "still", `"speed":1`) == 1
+    for time in invalid_times {
+      for call in ["still", "moving"] {
+        expect error_of(send("a", request(1, call, `"speed":1,"over":` + time))) == "invalid"
+      }
+    }
+
+    expect error_of(send("a", request(1, "bouts", `"of":1,"at_least":1,"over":1`))) == "invalid"
+    expect create("a", "not", `"of":1`) == 2
+  })
+}
+
 // ## What a client reads, against the slow model
 
 // Writes a number of thousandths with three decimal places.
@@ -482,6 +544,10 @@ fn create_from(parts: [Int], call: Str, fields: Str) -> Int {
   handle
 }
 
+fn optional_time(field: Str, time: Time?, rate: Rate) -> Text {
+  if time is some(given) { ",\"{field}\":{decimal(given.milliseconds(rate))}" } else { "" }
+}
+
 fn ask(question: Question, rate: Rate) -> Int {
   match question {
     :in_zone(shape) => create_zone(shape)
@@ -494,9 +560,11 @@ fn ask(question: Question, rate: Rate) -> Int {
       end = start + length.milliseconds(rate)
       create("a", "window", "\"from\":{decimal(start)},\"to\":{decimal(end)}")
     }
-    :still(speed) => create("a", "still", "\"speed\":{decimal(speed.micrometers(rate))}")
-    :opposite(:still(speed)) =>
-      create("a", "moving", "\"speed\":{decimal(speed.micrometers(rate))}")
+    :still(speed, over) | :opposite(:still(speed, over)) => create(
+      "a",
+      if question is :still(_, _) { "still" } else { "moving" },
+      "\"speed\":{decimal(speed.micrometers(rate))}" + optional_time("over", over, rate),
+    )
     :opposite(part) => {
       of = ask(part, rate)
       create_from([of], "not", "\"of\":{of}")

@@ -36,6 +36,9 @@ pub fn Time.milliseconds(self, rate: Rate) -> Int {
   @halves * 500_000 / rate.millihertz + Int(@is_above)
 }
 
+// A time that's left out is 0.
+fn or_zero(time: Time?, rate: Rate) -> Int { time?.milliseconds(rate) else 0 }
+
 pub fn Speed.micrometers(self, rate: Rate) -> Int {
   step_between(Spot { x: 0, y: 0 }, @step) * rate.millihertz / 1000 + Int(@is_above)
 }
@@ -51,7 +54,7 @@ pub type Question =
   | in_zone(Shape)
   | near_wall(Shape, within: HalfMillimeters)
   | window(from: Time, length: Time)
-  | still(Speed)
+  | still(Speed, over: Time?)
   | bouts(Question, at_least: Time)
   | opposite(Question)
   | both(Question, Question)
@@ -84,7 +87,7 @@ fn Question.build(self, rate: Rate) -> Condition {
       start = from.milliseconds(rate)
       condition.window(start, start + length.milliseconds(rate))
     }
-    :still(speed) => condition.still(speed.micrometers(rate))
+    :still(speed, over) => condition.still(speed.micrometers(rate), or_zero(over, rate))
     :bouts(part, at_least) => part.build(rate).bouts(at_least.milliseconds(rate))
     :opposite(part) => part.build(rate).opposite()
     :both(a, b) => a.build(rate).both(b.build(rate))
@@ -155,6 +158,19 @@ fn Recording.step(self, at: Int) -> Int? {
   step_between(try @positions[at - 1], try @positions[at])
 }
 
+// In micrometers a second. The span grows a step at a time, at each end in turn.
+fn Recording.speed(self, at: Int, over: Int) -> F64? {
+  steps = (F64(over * @rate.millihertz) / 1_000_000.0).round()
+  var first = at - 1, last = at
+  while F64(last - first) < steps {
+    if last - at < at - first { last += 1 } else { first -= 1 }
+  }
+
+  if first < 0 or last >= @positions.size { return none }
+  length = step_between(try @positions[first], try @positions[last])
+  F64(length * @rate.millihertz) / F64((last - first) * 1000)
+}
+
 // How long that many frames last. If that's a whole number, the float is exact.
 pub fn Recording.milliseconds(self, frames: Int) -> F64 {
   F64(frames * 1_000_000) / F64(@rate.millihertz)
@@ -165,7 +181,7 @@ pub fn Question.answers(self, rate: Rate, recording: Recording) -> List<Bool?> {
   parts: List<List<Bool?>> = match self {
     :bouts(part, _) | :opposite(part) => [part.answers(rate, recording)]
     :both(a, b) | :either(a, b) => [a.answers(rate, recording), b.answers(rate, recording)]
-    :in_zone(_) | :near_wall(_, _) | :window(_, _) | :still(_) => []
+    :in_zone(_) | :near_wall(_, _) | :window(_, _) | :still(_, _) => []
   }
 
   List.filled_by(recording.positions.size, at => @answer(rate, recording, parts, at))
@@ -182,10 +198,8 @@ fn Question.answer(self, rate: Rate, recording: Recording, parts: [List<Bool?>],
       start = from.milliseconds(rate)
       F64(start) <= recording.milliseconds(at) < F64(start + length.milliseconds(rate))
     }
-    :still(limit) => {
-      speed = F64((try recording.step(at)) * recording.rate.millihertz) / 1000.0
-      speed < F64(limit.micrometers(rate))
-    }
+    :still(limit, over) =>
+      (try recording.speed(at, or_zero(over, rate))) < F64(limit.micrometers(rate))
     :opposite(_) => not (try parts[0][at])
     :both(_, _) => if noes > 0 { false } else if yeses == 2 { true } else { none }
     :either(_, _) => if yeses > 0 { true } else if noes == 2 { false } else { none }
@@ -202,7 +216,7 @@ fn Question.answer(self, rate: Rate, recording: Recording, parts: [List<Bool?>],
 fn Question.asks_speed(self) -> Bool {
   if self is :bouts(part, _) | :opposite(part) { return part.asks_speed() }
   if self is :both(a, b) | :either(a, b) { return a.asks_speed() or b.asks_speed() }
-  self is :still(_)
+  self is :still(_, _)
 }
 
 fn run_around(answers: [Bool?], at: Int, if_unknown: Bool) -> Int {
@@ -277,8 +291,8 @@ test "a limit at the speed of any step, or just above it, agrees with the model"
   origin = Spot { x: 0, y: 0 }
   for step in whole_grid().filter_map(spot => spot) {
     there_and_back = Recording { rate, positions: [origin, step, origin] }
-    expect_agreement(:still(Speed { step, is_above: false }), there_and_back)
-    expect_agreement(:still(Speed { step, is_above: true }), there_and_back)
+    expect_agreement(:still(Speed { step, is_above: false }, none), there_and_back)
+    expect_agreement(:still(Speed { step, is_above: true }, none), there_and_back)
   }
 }
 

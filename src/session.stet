@@ -7,7 +7,7 @@ import ./library { Groups, Library }
 import ./memory
 import ./refusal { Refusal }
 import ./replies
-import ./requests { Call, Piece, Query }
+import ./requests { Call, Piece, Query, SpeedLimit }
 import ./streaming { Job, Report, Streams }
 import ./units
 import ./upload { Header, Upload }
@@ -76,8 +76,8 @@ pub fn Session.answer(edit self, id: Int, call: Call) -> Text? fails Refusal {
     :polygon(polygon) => @create(id, condition.in_zone(:polygon(polygon.corners.map(units.point))))
     :near_wall(near) => @create(id, @handles.get(near.of).near_wall(units.length(near.within)))
     :window(times) => @create(id, condition.window(units.time(times.from), units.time(times.to)))
-    :still(limit) => @create(id, condition.still(units.length(limit.speed)))
-    :moving(limit) => @create(id, condition.still(units.length(limit.speed)).opposite())
+    :still(limit) => @create(id, stillness(limit))
+    :moving(limit) => @create(id, stillness(limit).opposite())
     :bouts(bouts) => @create(id, @handles.get(bouts.of).bouts(units.time(bouts.at_least)))
     :opposite(part) => @create(id, @handles.get(part.of).opposite())
     :all(parts) => @create(id, @combine(parts.of, (a, b) => a.both(b)))
@@ -106,6 +106,10 @@ spec fn is_for(job: Job, query: Query, handles: Handles) -> Bool {
     and any Groups.select(_, group, animal) returned tracks {
       group == query.group and animal == query.animal and tracks == job.tracks
     }
+}
+
+fn stillness(limit: SpeedLimit) -> Condition {
+  condition.still(units.length(limit.speed), units.time(limit.over))
 }
 
 fn Session.create(edit self, id: Int, condition: Condition) -> Text {

@@ -26,6 +26,18 @@ pub fn step_length(frames: [Point?], at: Size) -> Int? {
   geometry.distance(try frames[at - 1], try frames[at])
 }
 
+// The straight distance across that many steps around a tracked frame, in micrometers. If the
+// number is odd, the extra step comes before the frame.
+pub fn span_length(frames: [Point?], at: Size, steps: Size) -> Int? {
+  require at < frames.size
+  claim if result is some(length) { 0 <= length <= 3 * geometry.max_coordinate }
+
+  last = at + steps / 2
+  first = last - steps
+  if first < 0 or last >= frames.size or frames[at] is none { return none }
+  geometry.distance(try frames[first], try frames[last])
+}
+
 // `damaged` is `whole` with tracking lost at any number of frames.
 pub spec fn has_lost_frames(damaged: [Point?], whole: [Point?]) -> Bool {
   damaged.size == whole.size
