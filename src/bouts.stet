@@ -1,99 +1,152 @@
-// Bouts: the stretches in which a condition held for long enough.
-import ./verdict { Verdict, is_vaguer }
+// Bouts: the stretches in which a condition held for long enough, apart from short breaks.
+import ./geometry { Point }
+import ./track { has_lost_frames }
+import ./verdict { Verdict, is_vaguer, lost_frames_are_unknown }
 
-// Leaves inside only the runs of at least `min_frames`. A shorter run becomes outside, or unknown
-// if the unknown frames around it could have made it long enough.
-pub fn keep_bouts(edit verdicts: [Verdict], min_frames: Int) {
-  claim every at in 0..verdicts.size { verdicts[at] == bout_verdict(old verdicts, at, min_frames) }
+// Both are numbers of frames.
+pub data BoutLimits { min_frames: Int, max_break: Size }
 
-  // A bout never takes in a frame that was unknown or outside.
-  claim only_inside_frames_changed(old verdicts, verdicts)
-
-  demote_short_runs(edit verdicts, min_frames, each => each != :outside, :outside)
-  demote_short_runs(edit verdicts, min_frames, each => each == :inside, :unknown)
-}
-
-// Gives a new verdict to the inside frames of each run that's shorter than `min_frames`.
-fn demote_short_runs(
-  edit verdicts: [Verdict],
-  min_frames: Int,
-  is_in_run: pure fn(Verdict) -> Bool,
-  demoted: Verdict,
-) {
-  proved require is_in_run(:inside)
-  claim only_inside_frames_changed(old verdicts, verdicts)
-  claim every at, was in old verdicts {
-    is_short = run_length(old verdicts, at, is_in_run) < min_frames
-    verdicts[at] == if was == :inside and is_short { demoted } else { was }
+// Leaves inside just the tracked frames of sure bouts. Any other frame is unknown if it was
+// already, or if unknown frames could have put it in a bout.
+pub fn keep_bouts(edit verdicts: [Verdict], frames: [Point?], limits: BoutLimits) {
+  require verdicts.size == frames.size
+  proved require lost_frames_are_unknown(frames, verdicts)
+  claim every at in 0..verdicts.size {
+    verdicts[at] == bout_verdict(old verdicts, frames, at, limits)
   }
 
-  var start: Size = 0
-  for end in 0..=verdicts.size {
-    invariant start <= end
-    invariant start == 0 or not is_in_run((old verdicts)[start - 1])
-    invariant every at in start..end { is_in_run((old verdicts)[at]) }
-    invariant every at, was in old verdicts {
-      is_short = at < start and run_length(old verdicts, at, is_in_run) < min_frames
-      verdicts[at] == if was == :inside and is_short { demoted } else { was }
+  // If no break is allowed, a bout never takes in a frame that was unknown or outside.
+  claim if limits.max_break == 0 { only_inside_frames_changed(old verdicts, verdicts) }
+
+  // Possible bouts go first. Each sure bout lies within one, so it's still there to be found.
+  settle_runs(edit verdicts, frames, limits, each => each != :outside, :unknown, :outside)
+  settle_runs(edit verdicts, frames, limits, each => each == :inside, :inside, :unknown)
+}
+
+// Joins runs across short breaks. Where that gives a bout, the tracked frames of its breaks are
+// promoted. Where it doesn't, the inside frames are demoted.
+fn settle_runs(
+  edit verdicts: [Verdict],
+  frames: [Point?],
+  limits: BoutLimits,
+  is_in_run: pure fn(Verdict) -> Bool,
+  promoted: Verdict,
+  demoted: Verdict,
+) {
+  require verdicts.size == frames.size
+  proved require is_in_run(:inside)
+  claim every at, was in old verdicts {
+    verdicts[at]
+      == if is_in_bout((old verdicts).map(is_in_run), at, limits) {
+        if not is_in_run(was) and frames[at] is not none { promoted } else { was }
+      } else {
+        if was == :inside { demoted } else { was }
+      }
+  }
+
+  var start: Size = 0, end: Size = 0
+  for next in 0..=verdicts.size {
+    if next < verdicts.size and is_in_run(verdicts[next]) {
+      end = next + 1
+      continue
     }
 
-    if end < verdicts.size and is_in_run(verdicts[end]) { continue }
+    may_resume = next < verdicts.size and start < end and next - end < limits.max_break
+    if may_resume { continue }
 
-    // The frames from `start` to `end` are one whole run.
-    prove every at in start..end { run_length(old verdicts, at, is_in_run) == end - start }
-    if end - start < min_frames {
+    // The frames from `start` to `end` are one whole run, with its breaks.
+    if end - start < limits.min_frames {
       for at in start..end {
         if verdicts[at] == :inside { verdicts[at] = demoted }
       }
+    } else {
+      for at in start..end {
+        if not is_in_run(verdicts[at]) and frames[at] is not none { verdicts[at] = promoted }
+      }
     }
 
-    start = end + 1
+    start = next + 1
+    end = start
   }
 }
 
 // ## What a bout is
 
-pub spec fn bout_verdict(verdicts: [Verdict], at: Int, min_frames: Int) -> Verdict {
-  require 0 <= at < verdicts.size
+pub spec fn bout_verdict(
+  verdicts: [Verdict],
+  frames: [Point?],
+  at: Int,
+  limits: BoutLimits,
+) -> Verdict {
+  require 0 <= at < verdicts.size, verdicts.size == frames.size
 
-  if verdicts[at] != :inside { return verdicts[at] }
-  if run_length(verdicts, at, each => each == :inside) >= min_frames { return :inside }
-  if run_length(verdicts, at, each => each != :outside) >= min_frames { :unknown } else { :outside }
+  if frames[at] is none { return :unknown }
+  if is_in_bout(surely(verdicts), at, limits) { return :inside }
+  if is_in_bout(possibly(verdicts), at, limits) or verdicts[at] == :unknown { return :unknown }
+  :outside
 }
 
-pub spec fn only_inside_frames_changed(before: [Verdict], after: [Verdict]) -> Bool {
+// These mark the inside frames, with each unknown one taken as outside, or as inside.
+pub spec fn surely(verdicts: [Verdict]) -> [Bool] { verdicts.map(each => each == :inside) }
+spec fn possibly(verdicts: [Verdict]) -> [Bool] { verdicts.map(each => each != :outside) }
+
+pub spec fn is_in_bout(marks: [Bool], at: Int, limits: BoutLimits) -> Bool {
+  require 0 <= at < marks.size
+
+  runs = joined(marks, limits.max_break)
+  runs[at] and run_end(runs, at, true) - run_start(runs, at, true) >= limits.min_frames
+}
+
+spec fn joined(marks: [Bool], max_break: Int) -> [Bool] {
+  claim result.size == marks.size
+
+  range_list(0, marks.size).map(at => marks[at] or is_in_short_break(marks, at, max_break))
+}
+
+// Frames before the first run or after the last are no break.
+spec fn is_in_short_break(marks: [Bool], at: Int, max_break: Int) -> Bool {
+  require 0 <= at < marks.size
+
+  start = run_start(marks, at, false)
+  end = run_end(marks, at, false)
+  0 < start and end < marks.size and end - start <= max_break
+}
+
+spec fn only_inside_frames_changed(before: [Verdict], after: [Verdict]) -> Bool {
   after.size == before.size
     and every at in 0..before.size { before[at] == :inside or after[at] == before[at] }
 }
 
-// The length of the unbroken run that frame `at` is in.
-spec fn run_length(verdicts: [Verdict], at: Int, is_in_run: fn(Verdict) -> Bool) -> Int {
-  require 0 <= at < verdicts.size
+// How far back from `at` the frames all have that mark.
+spec fn run_start(marks: [Bool], at: Int, mark: Bool) -> Int {
+  require 0 <= at <= marks.size
+  claim 0 <= result <= at and every each in result..at { marks[each] == mark }
+  claim result == 0 or marks[result - 1] != mark
 
-  run_end(verdicts, at, is_in_run) - run_start(verdicts, at, is_in_run)
+  if at > 0 and marks[at - 1] == mark { run_start(marks, at - 1, mark) } else { at }
 }
 
-spec fn run_start(verdicts: [Verdict], at: Int, is_in_run: fn(Verdict) -> Bool) -> Int {
-  require 0 <= at <= verdicts.size
-  claim 0 <= result <= at and every each in result..at { is_in_run(verdicts[each]) }
-  claim result == 0 or not is_in_run(verdicts[result - 1])
+spec fn run_end(marks: [Bool], at: Int, mark: Bool) -> Int {
+  require 0 <= at <= marks.size
+  decreases marks.size - at
+  claim at <= result <= marks.size and every each in at..result { marks[each] == mark }
+  claim result == marks.size or marks[result] != mark
 
-  if at > 0 and is_in_run(verdicts[at - 1]) { run_start(verdicts, at - 1, is_in_run) } else { at }
-}
-
-spec fn run_end(verdicts: [Verdict], at: Int, is_in_run: fn(Verdict) -> Bool) -> Int {
-  require 0 <= at <= verdicts.size
-  decreases verdicts.size - at
-  claim at <= result <= verdicts.size and every each in at..result { is_in_run(verdicts[each]) }
-  claim result == verdicts.size or not is_in_run(verdicts[result])
-
-  if at == verdicts.size or not is_in_run(verdicts[at]) { return at }
-  run_end(verdicts, at + 1, is_in_run)
+  if at == marks.size or marks[at] != mark { return at }
+  run_end(marks, at + 1, mark)
 }
 
 // Knowing less about some frames can't make a bout, or rule one out.
-pub proof fn bouts_get_vaguer(vague: [Verdict], clear: [Verdict], at: Int, min_frames: Int) {
-  require is_vaguer(vague, clear), 0 <= at < clear.size
-  claim bout_verdict(vague, at, min_frames) == :unknown
-    or bout_verdict(vague, at, min_frames) == bout_verdict(clear, at, min_frames)
+pub proof fn bouts_get_vaguer(
+  damaged: [Point?],
+  whole: [Point?],
+  vague: [Verdict],
+  clear: [Verdict],
+  at: Int,
+  limits: BoutLimits,
+) {
+  require has_lost_frames(damaged, whole), is_vaguer(vague, clear)
+  require 0 <= at < clear.size, clear.size == whole.size
+  claim bout_verdict(vague, damaged, at, limits) == :unknown
+    or bout_verdict(vague, damaged, at, limits) == bout_verdict(clear, whole, at, limits)
 }

@@ -2,11 +2,11 @@
 //
 // A condition never changes, and it shares ownership of its parts. That's why releasing a handle
 // can't affect anything that was made from it.
-import ./bouts { bout_verdict, keep_bouts }
+import ./bouts { BoutLimits, bout_verdict, keep_bouts }
 import ./geometry { Length, Point }
 import ./refusal { Refusal }
 import ./track { Millihertz, Track, has_lost_frames, span_length }
-import ./verdict { Verdict, is_vaguer }
+import ./verdict { Verdict, is_vaguer, lost_frames_are_unknown }
 import ./zone { Zone }
 
 // This bounds the work for each frame, which could otherwise double with every new handle.
@@ -20,7 +20,7 @@ type Rule =
   | near_wall(Frozen<Zone>, within: Length)
   | window(from: Milliseconds, to: Milliseconds)
   | still(below: Speed, over: Milliseconds)
-  | bouts(Condition, at_least: Milliseconds)
+  | bouts(Condition, at_least: Milliseconds, max_break: Milliseconds)
   | opposite(Condition)
   | both(Condition, Condition)
   | either(Condition, Condition)
@@ -52,8 +52,8 @@ pub fn window(from: Milliseconds, to: Milliseconds) -> Condition {
 
 pub fn still(below: Speed, over: Milliseconds = 0) -> Condition { make(:still(below, over), 1) }
 
-pub fn Condition.bouts(self, at_least: Milliseconds) -> Condition {
-  make(:bouts(self, at_least), @size + 1)
+pub fn Condition.bouts(self, at_least: Milliseconds, max_break: Milliseconds = 0) -> Condition {
+  make(:bouts(self, at_least, max_break), @size + 1)
 }
 
 pub fn Condition.opposite(self) -> Condition { make(:opposite(self), @size + 1) }
@@ -73,7 +73,7 @@ pub fn Condition.uses_speed(self) -> Bool {
   // allow(deep-input): a part is smaller than its whole, so `max_size` limits the depth.
   match @rule.value {
     :still(_, _) => true
-    :bouts(part, _) | :opposite(part) => part.uses_speed()
+    :bouts(part, _, _) | :opposite(part) => part.uses_speed()
     :both(a, b) | :either(a, b) => a.uses_speed() or b.uses_speed()
     :in_zone(_) | :near_wall(_, _) | :window(_, _) => false
   }
@@ -85,9 +85,9 @@ pub spec fn Condition.verdicts(self, track: Track) -> [Verdict] {
 
   frames = range_list(0, track.frames.size)
   match @rule.value {
-    :bouts(part, at_least) => {
-      min_frames = frames_lasting(at_least, track.rate)
-      frames.map(at => bout_verdict(part.verdicts(track), at, min_frames))
+    :bouts(part, at_least, max_break) => {
+      limits = bout_limits(at_least, max_break, track.rate)
+      frames.map(at => bout_verdict(part.verdicts(track), track.frames, at, limits))
     }
     :opposite(part) => part.verdicts(track).map(each => verdict.opposite(each))
     :both(a, b) => frames.map(at => verdict.both(a.verdicts(track)[at], b.verdicts(track)[at]))
@@ -126,12 +126,6 @@ spec fn position(frames: [Point?], at: Int) -> Point? {
   if 0 <= at < frames.size { frames[at] } else { none }
 }
 
-spec fn lost_frames_are_unknown(frames: [Point?], verdicts: [Verdict]) -> Bool {
-  verdicts.size == frames.size and every at in 0..frames.size {
-    if frames[at] is none { verdicts[at] == :unknown }
-  }
-}
-
 // Whether the mouse is still is known only at a tracked frame whose span has both ends tracked.
 spec fn unknown_just_without_a_span(frames: [Point?], steps: Int, verdicts: [Verdict]) -> Bool {
   verdicts.size == frames.size and every at in 0..frames.size {
@@ -162,9 +156,9 @@ pub fn Condition.judge(self, track: Track) -> List<Verdict> {
     :window(from, to) =>
       judge_positions(track, (at, _) => from * track.rate <= at * 1_000_000 < to * track.rate)
     :still(below, over) => judge_stillness(track, below, steps_in(over, track.rate))
-    :bouts(part, at_least) => {
+    :bouts(part, at_least, max_break) => {
       var verdicts = part.judge(track)
-      keep_bouts(edit verdicts, frames_lasting(at_least, track.rate))
+      keep_bouts(edit verdicts, track.frames, bout_limits(at_least, max_break, track.rate))
       verdicts
     }
     :opposite(part) => part.judge(track).map(each => verdict.opposite(each))
@@ -179,11 +173,25 @@ pub fn Condition.judge(self, track: Track) -> List<Verdict> {
   }
 }
 
+fn bout_limits(at_least: Milliseconds, max_break: Milliseconds, rate: Millihertz) -> BoutLimits {
+  BoutLimits {
+    min_frames: frames_lasting(at_least, rate),
+    max_break: frames_within(max_break, rate),
+  }
+}
+
 // The fewest frames that last at least this long.
 fn frames_lasting(time: Milliseconds, rate: Millihertz) -> Int {
   claim (result - 1) * 1_000_000 < time * rate <= result * 1_000_000
 
   (time * rate).ceil_div(1_000_000)
+}
+
+// The most frames that last at most this long.
+fn frames_within(time: Milliseconds, rate: Millihertz) -> Size {
+  claim result * 1_000_000 <= time * rate < (result + 1) * 1_000_000
+
+  time * rate / 1_000_000
 }
 
 // The nearest whole number of steps, with halves rounded up, and at least 1.
@@ -229,13 +237,20 @@ pub proof fn Condition.gets_vaguer(self, damaged: Track, whole: Track) {
   claim is_vaguer(@verdicts(damaged), @verdicts(whole))
 
   match @rule.value {
-    :bouts(part, at_least) => {
+    :bouts(part, at_least, max_break) => {
       part.gets_vaguer(damaged, whole)
-      min_frames = frames_lasting(at_least, whole.rate)
+      limits = bout_limits(at_least, max_break, whole.rate)
       prove every at in 0..whole.frames.size {
         @verdicts(damaged)[at] == :unknown or @verdicts(damaged)[at] == @verdicts(whole)[at]
       } by {
-        bouts.bouts_get_vaguer(part.verdicts(damaged), part.verdicts(whole), at, min_frames)
+        bouts.bouts_get_vaguer(
+          damaged.frames,
+          whole.frames,
+          part.verdicts(damaged),
+          part.verdicts(whole),
+          at,
+          limits,
+        )
       }
     }
     :opposite(part) => part.gets_vaguer(damaged, whole)

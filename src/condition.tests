@@ -72,3 +72,10 @@ test "the deepest condition can be judged" {
   expect deep.draw("1?9") == ".?#"
   expect deep.opposite() fails :too_complex
 }
+
+test "neither a span nor a break adds a part" {
+  var deep = still(1000, over: 2000)
+  for _ in 0..999 { deep = deep.bouts(1000, max_break: 1000) }
+  expect deep.draw("0000") == "?##?"
+  expect deep.opposite() fails :too_complex
+}

@@ -493,6 +493,36 @@ test "only a frame and the ends of its span have to be tracked" with scenarios {
   })
 }
 
+test "a bout survives a break that lasts at most `max_break`" with scenarios {
+  with_server(() => {
+    upload_walk("0 0 0 5 5 5 10 15 15")
+    expect draw(create("a", "still", `"speed":1`)) == "?##.##..#"
+    expect draw(create("a", "bouts", `"of":1,"at_least":5,"max_break":1`)) == "?#####..."
+    expect_totals(2, `"seconds":5.000,"distance":5.000,"visits":1,"longest_visit":5.000,`)
+    expect draw(create("a", "bouts", `"of":1,"at_least":5,"max_break":0.999`)) == "?........"
+  })
+}
+
+test "a gap that's longer than `max_break` may or may not have been a break" with scenarios {
+  with_server(() => {
+    upload_walk("0 0 0 - 7 7 7")
+    expect create("a", "still", `"speed":1`) == 1
+    expect draw(create("a", "bouts", `"of":1,"at_least":2,"max_break":1`)) == "?##??##"
+    expect_totals(2, `"seconds":4.000,"distance":0.000,"visits":1,"longest_visit":2.000,`)
+    expect draw(create("a", "bouts", `"of":1,"at_least":3,"max_break":1`)) == "???????"
+  })
+}
+
+test "a frame outside a zone is unknown if it lies in a possible bout only" with scenarios {
+  with_server(() => {
+    upload_walk("0 0 9 - 9 9 0 9")
+    expect draw(create("a", "circle", `"center":[0,0],"radius":1`)) == "##.?..#."
+    expect draw(create("a", "bouts", `"of":1,"at_least":2,"max_break":1`)) == "##??...."
+    expect draw(create("a", "not", `"of":2`)) == "..??####"
+    expect_totals(3, `"distance":18.000,`)
+  })
+}
+
 const invalid_times: List<Text> = ["-1", "-0.0001", "10000001", `"1"`, "null", "true", "[1]"]
 
 test "an `over` that's not a time, or not on a speed, makes no handle" with scenarios {
@@ -506,6 +536,19 @@ test "an `over` that's not a time, or not on a speed, makes no handle" with scen
 
     expect error_of(send("a", request(1, "bouts", `"of":1,"at_least":1,"over":1`))) == "invalid"
     expect create("a", "not", `"of":1`) == 2
+  })
+}
+
+test "a `max_break` that's not a time, or not on bouts, makes no handle" with scenarios {
+  with_server(() => {
+    expect create("a", "still", `"speed":1`) == 1
+    for time in invalid_times {
+      line = request(1, "bouts", `"of":1,"at_least":1,"max_break":` + time)
+      expect error_of(send("a", line)) == "invalid"
+    }
+
+    expect error_of(send("a", request(1, "still", `"speed":1,"max_break":1`))) == "invalid"
+    expect create("a", "bouts", `"of":1,"at_least":1,"max_break":10000000`) == 2
   })
 }
 
@@ -569,9 +612,10 @@ fn ask(question: Question, rate: Rate) -> Int {
       of = ask(part, rate)
       create_from([of], "not", "\"of\":{of}")
     }
-    :bouts(part, at_least) => {
+    :bouts(part, at_least, max_break) => {
       of = ask(part, rate)
-      create_from([of], "bouts", "\"of\":{of},\"at_least\":{decimal(at_least.milliseconds(rate))}")
+      fields = "\"of\":{of},\"at_least\":{decimal(at_least.milliseconds(rate))}"
+      create_from([of], "bouts", fields + optional_time("max_break", max_break, rate))
     }
     :both(a, b) | :either(a, b) => {
       of = [ask(a, rate), ask(b, rate)]

@@ -55,7 +55,7 @@ pub type Question =
   | near_wall(Shape, within: HalfMillimeters)
   | window(from: Time, length: Time)
   | still(Speed, over: Time?)
-  | bouts(Question, at_least: Time)
+  | bouts(Question, at_least: Time, max_break: Time?)
   | opposite(Question)
   | both(Question, Question)
   | either(Question, Question)
@@ -88,7 +88,8 @@ fn Question.build(self, rate: Rate) -> Condition {
       condition.window(start, start + length.milliseconds(rate))
     }
     :still(speed, over) => condition.still(speed.micrometers(rate), or_zero(over, rate))
-    :bouts(part, at_least) => part.build(rate).bouts(at_least.milliseconds(rate))
+    :bouts(part, at_least, max_break) =>
+      part.build(rate).bouts(at_least.milliseconds(rate), or_zero(max_break, rate))
     :opposite(part) => part.build(rate).opposite()
     :both(a, b) => a.build(rate).both(b.build(rate))
     :either(a, b) => a.build(rate).either(b.build(rate))
@@ -179,7 +180,7 @@ pub fn Recording.milliseconds(self, frames: Int) -> F64 {
 // The question's times and speeds are put at the thresholds of `rate`.
 pub fn Question.answers(self, rate: Rate, recording: Recording) -> List<Bool?> {
   parts: List<List<Bool?>> = match self {
-    :bouts(part, _) | :opposite(part) => [part.answers(rate, recording)]
+    :bouts(part, _, _) | :opposite(part) => [part.answers(rate, recording)]
     :both(a, b) | :either(a, b) => [a.answers(rate, recording), b.answers(rate, recording)]
     :in_zone(_) | :near_wall(_, _) | :window(_, _) | :still(_, _) => []
   }
@@ -203,27 +204,49 @@ fn Question.answer(self, rate: Rate, recording: Recording, parts: [List<Bool?>],
     :opposite(_) => not (try parts[0][at])
     :both(_, _) => if noes > 0 { false } else if yeses == 2 { true } else { none }
     :either(_, _) => if yeses > 0 { true } else if noes == 2 { false } else { none }
-    :bouts(_, at_least) => {
-      if not (try parts[0][at]) { return false }
-      needed = F64(at_least.milliseconds(rate))
-      is_surely_long = recording.milliseconds(run_around(parts[0], at, if_unknown: false)) >= needed
-      may_be_long = recording.milliseconds(run_around(parts[0], at, if_unknown: true)) >= needed
-      if is_surely_long { true } else if may_be_long { none } else { false }
+    :bouts(_, _, _) => {
+      if @find_bouts(rate, recording, parts[0], if_unknown: false).any(bout => bout.has(at)) {
+        return true
+      }
+
+      possible = @find_bouts(rate, recording, parts[0], if_unknown: true)
+      if possible.any(bout => bout.has(at)) or parts[0][at] is none { none } else { false }
     }
   }
 }
 
 fn Question.asks_speed(self) -> Bool {
-  if self is :bouts(part, _) | :opposite(part) { return part.asks_speed() }
+  if self is :bouts(part, _, _) | :opposite(part) { return part.asks_speed() }
   if self is :both(a, b) | :either(a, b) { return a.asks_speed() or b.asks_speed() }
   self is :still(_, _)
 }
 
-fn run_around(answers: [Bool?], at: Int, if_unknown: Bool) -> Int {
-  var first = at, last = at
-  while first > 0 and (answers[first - 1] else if_unknown) { first -= 1 }
-  while last + 1 < answers.size and (answers[last + 1] else if_unknown) { last += 1 }
-  last - first + 1
+data Run { first: Int, last: Int }
+
+fn Run.has(self, at: Int) -> Bool { @first <= at <= @last }
+
+// `of` has the answers to the question that these are the bouts of.
+fn Question.find_bouts(
+  self,
+  rate: Rate,
+  recording: Recording,
+  of: [Bool?],
+  if_unknown: Bool,
+) -> List<Run> {
+  :bouts(_, at_least, max_break) = self else panic("the question is about bouts")
+  var runs = List<Run>()
+  for at, answer in of {
+    if not (answer else if_unknown) { continue }
+    if runs.last() is some(run)
+        and recording.milliseconds(at - run.last - 1) <= F64(or_zero(max_break, rate)) {
+      runs[runs.size - 1].last = at
+    } else {
+      runs.push(Run { first: at, last: at })
+    }
+  }
+
+  needed = F64(at_least.milliseconds(rate))
+  runs.filter(run => recording.milliseconds(run.last - run.first + 1) >= needed)
 }
 
 pub fn totals(question: Question, recording: Recording, answers: [Bool?]) -> Measurement {
@@ -314,5 +337,23 @@ test "losing a frame can only make answers unknown, and never adds to a total" (
     expect less.distance <= more.distance
     expect less.visits.count <= more.visits.count
     expect less.visits.longest <= more.visits.longest or not question.asks_speed()
+  }
+}
+
+test "allowing longer breaks never takes a frame out of a bout" (
+  question: Question,
+  at_least: Time,
+  recording: Recording,
+) {
+  part = question.build(recording.rate)
+  judged = List.filled_by(16, halves => {
+    max_break = Time { halves, is_above: true }.milliseconds(recording.rate)
+    part.bouts(at_least.milliseconds(recording.rate), max_break).judge(recording.track())
+  })
+
+  for longer in 1..judged.size {
+    for at, verdict in judged[longer - 1] {
+      expect verdict != :inside or judged[longer][at] == :inside
+    }
   }
 }

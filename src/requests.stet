@@ -24,7 +24,7 @@ pub data Polygon { corners: List<Position> where it.size >= 3 }
 pub data NearWall { of: Handle, within: Magnitude }
 pub data Window { from: Seconds, to: Seconds }
 pub data SpeedLimit { speed: Magnitude, over: Seconds = 0.0 }
-pub data Bouts { of: Handle, at_least: Seconds }
+pub data Bouts { of: Handle, at_least: Seconds, max_break: Seconds = 0.0 }
 pub data OfOne { of: Handle }
 pub data OfSeveral { of: List<Handle> where it.size >= 1 }
 pub data Release { handle: Handle }

@@ -78,7 +78,10 @@ pub fn Session.answer(edit self, id: Int, call: Call) -> Text? fails Refusal {
     :window(times) => @create(id, condition.window(units.time(times.from), units.time(times.to)))
     :still(limit) => @create(id, stillness(limit))
     :moving(limit) => @create(id, stillness(limit).opposite())
-    :bouts(bouts) => @create(id, @handles.get(bouts.of).bouts(units.time(bouts.at_least)))
+    :bouts(bouts) => {
+      part = @handles.get(bouts.of)
+      @create(id, part.bouts(units.time(bouts.at_least), units.time(bouts.max_break)))
+    }
     :opposite(part) => @create(id, @handles.get(part.of).opposite())
     :all(parts) => @create(id, @combine(parts.of, (a, b) => a.both(b)))
     :any(parts) => @create(id, @combine(parts.of, (a, b) => a.either(b)))

@@ -1,5 +1,6 @@
 // What's known about a condition at one frame.
 import json { Json }
+import ./geometry { Point }
 
 pub type Verdict = inside | outside | unknown
 pub Verdict is Json
@@ -49,4 +50,10 @@ claim every a: Verdict {
 pub spec fn is_vaguer(vague: [Verdict], clear: [Verdict]) -> Bool {
   vague.size == clear.size
     and every at in 0..clear.size { vague[at] == :unknown or vague[at] == clear[at] }
+}
+
+pub spec fn lost_frames_are_unknown(frames: [Point?], verdicts: [Verdict]) -> Bool {
+  verdicts.size == frames.size and every at in 0..frames.size {
+    if frames[at] is none { verdicts[at] == :unknown }
+  }
 }
