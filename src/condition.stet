@@ -79,6 +79,11 @@ pub fn Condition.uses_speed(self) -> Bool {
   }
 }
 
+// The most frames that a break may have, if the condition is itself about bouts, or else 0.
+pub fn Condition.max_break(self, rate: Millihertz) -> Size {
+  if @rule.value is :bouts(_, _, max_break) { frames_within(max_break, rate) } else { 0 }
+}
+
 // A verdict for each frame, as README.md describes it.
 pub spec fn Condition.verdicts(self, track: Track) -> [Verdict] {
   claim result.size == track.frames.size

@@ -100,14 +100,18 @@ fn post_totals(id: Int, condition: Condition, track: Track) {
   claim before Streams.post(reply) {
     reply == replies.result(
       id,
-      replies.measured(track, measure(track.frames, condition.judge(track), gaps_for(condition))),
+      replies.measured(
+        track,
+        measure(track.frames, condition.judge(track), gaps_for(condition, track.rate)),
+      ),
     )
   }
 
   claim if succeeds { Streams.post.calls.size == 1 }
 
-  measured = cores.compute(() => measure(track.frames, condition.judge(track), gaps_for(condition)))
-    else fail Refusal.canceled
+  measured = cores.compute(
+    () => measure(track.frames, condition.judge(track), gaps_for(condition, track.rate))
+  ) else fail Refusal.canceled
   post(replies.result(id, replies.measured(track, measured)))
 }
 

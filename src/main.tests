@@ -503,6 +503,42 @@ test "a bout survives a break that lasts at most `max_break`" with scenarios {
   })
 }
 
+test "a lost frame doesn't end the longest bout, unless the handle is combined with another"
+    with scenarios {
+  with_server(() => {
+    upload_walk("0 0 0 - 7 7 7")
+    expect draw(create("a", "still", `"speed":1`)) == "?##??##"
+    expect draw(create("a", "bouts", `"of":1,"at_least":2,"max_break":2`)) == "?##?###"
+    expect_totals(2, `"seconds":5.000,"distance":0.000,"visits":1,"longest_visit":5.000,`)
+
+    expect create("a", "window", `"from":0,"to":10`) == 3
+    expect create("a", "not", `"of":2`) == 4
+    cases = [
+      ("all", `"of":[2,3]`, 3),
+      ("all", `"of":[2]`, 5),
+      ("any", `"of":[2]`, 5),
+      ("any", `"of":[2,2]`, 3),
+      ("not", `"of":4`, 3),
+      ("bouts", `"of":2,"at_least":0`, 3),
+      ("bouts", `"of":2,"at_least":0,"max_break":1`, 5),
+    ]
+    for (call, fields, longest) in cases {
+      handle = create("a", call, fields)
+      expect draw(handle) == "?##?###"
+      expect_totals(handle, "\"longest_visit\":{longest}.000,")
+    }
+  })
+}
+
+test "the longest visit to a zone goes on from one of its bouts to the next" with scenarios {
+  with_server(() => {
+    upload_walk("0 0 - - 0 0")
+    expect create("a", "circle", `"center":[0,0],"radius":1`) == 1
+    expect draw(create("a", "bouts", `"of":1,"at_least":2,"max_break":1`)) == "##??##"
+    expect_totals(2, `"longest_visit":4.000,`)
+  })
+}
+
 test "a gap that's longer than `max_break` may or may not have been a break" with scenarios {
   with_server(() => {
     upload_walk("0 0 0 - 7 7 7")
@@ -635,10 +671,11 @@ fn seconds(recording: Recording, frames: Int) -> Text {
 fn expected_result(
   animal: Str,
   question: Question,
+  rate: Rate,
   recording: Recording,
   answers: [Bool?],
 ) -> Text {
-  totals = model.totals(question, recording, answers)
+  totals = model.totals(question, rate, recording, answers)
   first = totals.visits.first_at.map(frame => seconds(recording, frame)) else "null"
   "\{\"id\":2,\"result\":\{\"animal\":\"{animal}\",\"frames\":{answers.size},"
     + "\"inside\":{totals.inside},\"outside\":{totals.outside},\"unknown\":{totals.unknown},"
@@ -684,7 +721,7 @@ fn expect_replies_of_model(question: Question, recordings: [Recording], piece_si
   for at, recording in recordings {
     answers = read_spans(edit pages, "m{at}")
     expect answers == question.answers(rate, recording)
-    expect results.remove(0) == expected_result("m{at}", question, recording, answers)
+    expect results.remove(0) == expected_result("m{at}", question, rate, recording, answers)
   }
 
   expect results == ["\{\"id\":2,\"done\":\{\"animals\":{recordings.size}}}"]

@@ -1,7 +1,7 @@
 // What a track and its verdicts add up to.
 import ./condition { Condition }
 import ./geometry { Point }
-import ./track { Frames, Track, has_lost_frames, step_length }
+import ./track { Frames, Millihertz, Track, has_lost_frames, step_length }
 import ./verdict { Verdict, is_vaguer }
 
 pub data Measurement {
@@ -18,13 +18,14 @@ pub data Visits {
   first_at: Size? = none,
 }
 
-// What unknown frames do to a stay inside.
-pub type Gaps = bridged | end_a_stay
+// What ends a stay inside. If gaps are bridged, only an outside frame does. Otherwise it's more
+// than `max_break` frames in a row that aren't inside.
+pub type Gaps = bridged | end_a_stay(max_break: Size)
 
 // A mouse that's lost and found in a zone is taken to have stayed there. But it may have run a long
-// way unseen, so two rests are never joined into a longer one.
-pub fn gaps_for(condition: Condition) -> Gaps {
-  if condition.uses_speed() { :end_a_stay } else { :bridged }
+// way unseen, so two rests are only joined if they'd be one bout even then.
+pub fn gaps_for(condition: Condition, rate: Millihertz) -> Gaps {
+  if condition.uses_speed() { :end_a_stay(condition.max_break(rate)) } else { :bridged }
 }
 
 pub fn measure(frames: Frames, verdicts: [Verdict], gaps: Gaps) -> Measurement {
@@ -52,9 +53,18 @@ pub fn measure(frames: Frames, verdicts: [Verdict], gaps: Gaps) -> Measurement {
 spec fn stay_before(verdicts: [Verdict], end: Int, gaps: Gaps) -> Int {
   claim result >= 0
 
-  if not (1 <= end <= verdicts.size) or verdicts[end - 1] == :outside { return 0 }
-  if verdicts[end - 1] == :unknown and gaps == :end_a_stay { return 0 }
+  if not (1 <= end <= verdicts.size) { return 0 }
+  if gaps is :bridged and verdicts[end - 1] == :outside { return 0 }
+  if gaps is :end_a_stay(max_break) and break_before(verdicts, end) > max_break { return 0 }
   stay_before(verdicts, end - 1, gaps) + Int(verdicts[end - 1] == :inside)
+}
+
+// The frames before `end` since the last one that's inside.
+spec fn break_before(verdicts: [Verdict], end: Int) -> Int {
+  claim result >= 0
+
+  if not (1 <= end <= verdicts.size) or verdicts[end - 1] == :inside { return 0 }
+  break_before(verdicts, end - 1) + 1
 }
 
 // A visit begins at an inside frame that doesn't continue a stay. Gaps are always bridged here, or
@@ -84,10 +94,12 @@ fn find_visits(verdicts: [Verdict], gaps: Gaps) -> Visits {
   claim are_the_visits(verdicts, gaps, result)
   claim are_plausible(verdicts, result)
 
-  var visits = Visits { first_at: verdicts.find(:inside) }, is_visiting = false, length: Size = 0
+  var visits = Visits { first_at: verdicts.find(:inside) }, is_visiting = false
+  var length: Size = 0, break_start: Size = 0
   for at, verdict in verdicts {
     invariant is_visiting == (stay_before(verdicts, at, :bridged) > 0)
     invariant length == stay_before(verdicts, at, gaps)
+    invariant at - break_start == break_before(verdicts, at)
     invariant visits.count == visits_before(verdicts, at)
     invariant every end in 0..=at { stay_before(verdicts, end, gaps) <= visits.longest }
     invariant any end in 0..=at { stay_before(verdicts, end, gaps) == visits.longest }
@@ -99,14 +111,17 @@ fn find_visits(verdicts: [Verdict], gaps: Gaps) -> Visits {
         if not is_visiting { visits.count += 1 }
         is_visiting = true
         length += 1
+        break_start = at + 1
         visits.longest = max(visits.longest, length)
       }
       :outside => {
         is_visiting = false
-        length = 0
+        if gaps is :bridged { length = 0 }
       }
-      :unknown => if gaps == :end_a_stay { length = 0 }
+      :unknown => {}
     }
+
+    if gaps is :end_a_stay(max_break) and at + 1 - break_start > max_break { length = 0 }
   }
 
   visits
@@ -147,13 +162,21 @@ fn distance_inside(frames: Frames, verdicts: [Verdict]) -> Int {
 pub proof fn lost_tracking_adds_nothing(condition: Condition, damaged: Track, whole: Track) {
   require damaged.rate == whole.rate, has_lost_frames(damaged.frames, whole.frames)
   claim is_no_more(
-    measure(damaged.frames, condition.judge(damaged), gaps_for(condition)),
-    measure(whole.frames, condition.judge(whole), gaps_for(condition)),
+    measure(damaged.frames, condition.judge(damaged), gaps_for(condition, damaged.rate)),
+    measure(whole.frames, condition.judge(whole), gaps_for(condition, whole.rate)),
   )
 
   claim if condition.uses_speed() {
-    measure(damaged.frames, condition.judge(damaged), gaps_for(condition)).visits.longest
-      <= measure(whole.frames, condition.judge(whole), gaps_for(condition)).visits.longest
+    measure(
+      damaged.frames,
+      condition.judge(damaged),
+      gaps_for(condition, damaged.rate),
+    ).visits.longest
+      <= measure(
+        whole.frames,
+        condition.judge(whole),
+        gaps_for(condition, whole.rate),
+      ).visits.longest
   }
 
   condition.gets_vaguer(damaged, whole)
@@ -162,6 +185,7 @@ pub proof fn lost_tracking_adds_nothing(condition: Condition, damaged: Track, wh
     whole.frames,
     condition.verdicts(damaged),
     condition.verdicts(whole),
+    condition.max_break(whole.rate),
     whole.frames.size,
   )
 }
@@ -179,6 +203,7 @@ proof fn totals_shrink(
   whole: [Point?],
   vague: [Verdict],
   clear: [Verdict],
+  max_break: Size,
   end: Int,
 ) {
   require has_lost_frames(damaged, whole),
@@ -191,9 +216,12 @@ proof fn totals_shrink(
   claim visits_before(vague, end)
       + Int(stay_before(vague, end, :bridged) == 0 and stay_before(clear, end, :bridged) > 0)
     <= visits_before(clear, end)
+  claim break_before(vague, end) >= break_before(clear, end)
   claim every at in 0..=end {
-    stay_before(vague, at, :end_a_stay) <= stay_before(clear, at, :end_a_stay)
+    stay_before(vague, at, :end_a_stay(max_break)) <= stay_before(clear, at, :end_a_stay(max_break))
   }
 
-  if end > 0 { totals_shrink(damaged, whole, vague, clear, end - 1) }
+  if end > 0 {
+    totals_shrink(damaged, whole, vague, clear, max_break, end - 1)
+  }
 }

@@ -24,8 +24,13 @@ test "two visits count as one if tracking was lost for the whole time between th
 }
 
 test "where gaps end a stay, they still don't add a visit" {
-  expect measured("11?999", "##??##", :end_a_stay).visits
+  expect measured("11?999", "##??##", :end_a_stay(0)).visits
     == Visits { count: 1, longest: 2, first_at: 0 }
+}
+
+test "a gap that's short enough for a break neither ends a stay nor lengthens it" {
+  expect measured("11?111??111", "##??##???##", :end_a_stay(2)).visits
+    == Visits { count: 1, longest: 4, first_at: 0 }
 }
 
 test "the jump across a gap adds no distance" {

@@ -249,12 +249,23 @@ fn Question.find_bouts(
   runs.filter(run => recording.milliseconds(run.last - run.first + 1) >= needed)
 }
 
-pub fn totals(question: Question, recording: Recording, answers: [Bool?]) -> Measurement {
+pub fn totals(
+  question: Question,
+  rate: Rate,
+  recording: Recording,
+  answers: [Bool?],
+) -> Measurement {
   visits = answers
     .split_where(answer => answer == false)
     .map(stretch => stretch.count(answer => answer == true))
     .filter(length => length > 0)
-  runs = answers.split_where(answer => answer != true).map(run => run.size)
+  runs = if question is :bouts(part, _, _) {
+    question.find_bouts(rate, recording, part.answers(rate, recording), if_unknown: false)
+      .map(bout => answers[bout.first..bout.last + 1].count(answer => answer == true))
+  } else {
+    answers.split_where(answer => answer != true).map(run => run.size)
+  }
+
   steps =
     List.filled_by(answers.size, at => if answers[at] == true { recording.step(at) } else { none })
   Measurement {
@@ -282,12 +293,27 @@ fn expect_agreement(question: Question, recording: Recording) {
   verdicts = built.judge(track)
   answers = question.answers(recording.rate, recording)
   expect verdicts.map(as_answer) == answers
-  expect measure(track.frames, verdicts, gaps_for(built)) == totals(question, recording, answers)
+  expect measure(track.frames, verdicts, gaps_for(built, track.rate))
+    == totals(question, recording.rate, recording, answers)
 }
 
 test "verdicts and totals agree with the model" (question: Question, recording: Recording) {
   expect_agreement(question, recording)
 }
+
+// Generated tracks seldom rest for long, and generated questions are seldom about freezing.
+test "freezing agrees with the model on every short track of rests, steps and lost frames" {
+  slow = Speed { step: Spot { x: 0, y: 0 }, is_above: true }
+  still = Question.still(slow, over: lasting(each(1, 2, 3)))
+  freezing = Question.bouts(still, at_least: lasting(each(0, 3)), max_break: lasting(each(0..=3)))
+  choices: List<Spot?> = [none, Spot { x: 0, y: 0 }, Spot { x: 1, y: 0 }]
+  for number in 0..3.pow(7) {
+    positions = List.filled_by(7, at => choices[number / 3.pow(at) % 3])
+    expect_agreement(freezing, Recording { rate: :one, positions })
+  }
+}
+
+fn lasting(frames: Int) -> Time { Time { halves: 2 * frames, is_above: false } }
 
 fn whole_grid() -> List<Spot?> {
   List.filled_by(36, at => Spot { x: at % 6 - 2, y: at / 6 - 2 })
@@ -332,8 +358,8 @@ test "losing a frame can only make answers unknown, and never adds to a total" (
     after = built.judge(damaged)
     for at, verdict in after { expect verdict == :unknown or verdict == before[at] }
 
-    more = measure(whole.frames, before, gaps_for(built))
-    less = measure(damaged.frames, after, gaps_for(built))
+    more = measure(whole.frames, before, gaps_for(built, whole.rate))
+    less = measure(damaged.frames, after, gaps_for(built, whole.rate))
     expect less.distance <= more.distance
     expect less.visits.count <= more.visits.count
     expect less.visits.longest <= more.visits.longest or not question.asks_speed()
