@@ -1,5 +1,6 @@
 // These tests run the real main on a simulated network and clock.
 import json
+import random
 import runtime
 import tasks
 import server/scenarios { checkpoint, close, send_sigterm, wait, write_bytes }
@@ -556,6 +557,37 @@ test "a frame outside a zone is unknown if it lies in a possible bout only" with
     expect draw(create("a", "bouts", `"of":1,"at_least":2,"max_break":1`)) == "##??...."
     expect draw(create("a", "not", `"of":2`)) == "..??####"
     expect_totals(3, `"distance":18.000,`)
+  })
+}
+
+// Ten minutes at 30 frames a second, in which the mouse walks at 90 mm/s and freezes by turns, for
+// 6 s each. The tracker is up to 0.5 mm off on each axis, and loses 5% of the frames.
+fn jittery_frames() -> Text {
+  var rng = random.new(1), x = 0.0, frames = List<Text>()
+  for at in 0..18_000 {
+    if at % 360 < 180 { x += 3.0 }
+    spot = "[{(x + rng.float() - 0.5).to_fixed(3)},{(rng.float() - 0.5).to_fixed(3)}]"
+    frames.push(if rng.below(20) == 0 { "null" } else { spot })
+  }
+
+  frames.join(",")
+}
+
+test "README's way to score freezing finds it despite jitter and dropouts" with scenarios {
+  with_server(() => {
+    track = `"group":"control","animal":"m1","fps":30,` + "\"frames\":[{jittery_frames()}]"
+    expect send("a", request(1, "upload", track)).contains(`"stored":true`)
+    expect create("a", "still", `"speed":20`) == 1
+    expect_totals(create("a", "bouts", `"of":1,"at_least":2`), `"seconds":0.000,`)
+
+    expect create("a", "still", `"speed":20,"over":0.2`) == 3
+    freezing = create("a", "bouts", `"of":3,"at_least":2,"max_break":0.3`)
+    replies = send_all("a", [measure(2, freezing)])
+    reply = json.parse(replies[0])
+    expect reply.at("result").at("visits").int() == 50
+
+    // Of the 300 s, about 15 are in lost frames, and about 6 are blurred at the ends of bouts.
+    expect 270 * 30 <= reply.at("result").at("inside").int() <= 285 * 30
   })
 }
 

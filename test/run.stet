@@ -18,6 +18,29 @@ fn measure_the_longest_track(port: net.Port) {
   client.expect_reply(`"done"`)
 }
 
+fn expect_long_totals(edit client: Client, handle: Int, condition: Str, totals: Str) {
+  client.send(condition)
+  client.expect_reply("\"handle\":{handle}")
+  client.send("\"of\":{handle}," + `"call":"measure","group":"long"`)
+  client.expect_reply(totals)
+  client.expect_reply(`"done"`)
+}
+
+// These would take hours if the work for each frame grew with its span, or with `max_break`.
+fn try_the_longest_spans_and_breaks(port: net.Port) {
+  cases = [
+    (`"call":"still","speed":1,"over":200000`, `"inside":3750000,"outside":0,`),
+    (`"call":"bouts","of":1,"at_least":2,"max_break":10000000`, `"longest_visit":150000.000,`),
+    (`"call":"moving","speed":1,"over":10000000`, `"unknown":10000000,`),
+    // The highest speed times these 9,999,996 steps doesn't fit in an Int.
+    (`"call":"still","speed":1000000,"over":399999.84`, `"inside":2,"outside":0,`),
+  ]
+  var client = Client.new(port)
+  for at, (condition, totals) in cases {
+    expect_long_totals(edit client, at + 1, condition, totals)
+  }
+}
+
 // Each client closes its sending side, as a pipe into netcat does, and still gets its results.
 fn serve_many_clients(port: net.Port) {
   var clients = List.filled_by(50, _ => Client.new(port))
@@ -48,6 +71,7 @@ fn fill_the_memory(port: net.Port) {
 fn main() {
   with_server("500M", port => {
     measure_the_longest_track(port)
+    try_the_longest_spans_and_breaks(port)
     serve_many_clients(port)
     fill_the_memory(port)
   })
