@@ -44,30 +44,35 @@ fn settle_runs(
       }
   }
 
-  var start: Size = 0, end: Size = 0
-  for next in 0..=verdicts.size {
-    if next < verdicts.size and is_in_run(verdicts[next]) {
-      end = next + 1
-      continue
-    }
-
-    may_resume = next < verdicts.size and start < end and next - end < limits.max_break
-    if may_resume { continue }
+  var start = skip_while(verdicts, 0, each => not is_in_run(each)), next = start
+  while next < verdicts.size {
+    end = skip_while(verdicts, next, is_in_run)
+    next = skip_while(verdicts, end, each => not is_in_run(each))
+    if next < verdicts.size and next - end <= limits.max_break { continue }
 
     // The frames from `start` to `end` are one whole run, with its breaks.
     if end - start < limits.min_frames {
       for at in start..end {
         if verdicts[at] == :inside { verdicts[at] = demoted }
       }
-    } else {
+    } else if limits.max_break > 0 {
       for at in start..end {
         if not is_in_run(verdicts[at]) and frames[at] is not none { verdicts[at] = promoted }
       }
     }
 
-    start = next + 1
-    end = start
+    start = next
   }
+}
+
+fn skip_while(verdicts: [Verdict], from: Size, holds: pure fn(Verdict) -> Bool) -> Size {
+  require from <= verdicts.size
+  claim from <= result <= verdicts.size and every at in from..result { holds(verdicts[at]) }
+  claim result == verdicts.size or not holds(verdicts[result])
+
+  var at = from
+  while at < verdicts.size and holds(verdicts[at]) { at += 1 }
+  at
 }
 
 // ## What a bout is

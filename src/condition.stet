@@ -5,7 +5,7 @@
 import ./bouts { BoutLimits, bout_verdict, keep_bouts }
 import ./geometry { Length, Point }
 import ./refusal { Refusal }
-import ./track { Millihertz, Track, has_lost_frames, span_length }
+import ./track { Millihertz, Track, has_lost_frames, span_ends }
 import ./verdict { Verdict, is_vaguer, lost_frames_are_unknown }
 import ./zone { Zone }
 
@@ -227,10 +227,12 @@ inline fn judge_positions(track: Track, holds: fn(Size, Point) -> Bool) -> List<
 fn judge_stillness(track: Track, below: Speed, steps: Size) -> List<Verdict> {
   claim unknown_just_without_a_span(track.frames, steps, result)
 
-  limit = i128(below) * 1000 * steps  // A high speed over a long span doesn't fit in an Int.
+  // How far the mouse goes in a span at that speed. The product may not fit in an Int.
+  reach = (i128(below) * 1000 * steps + track.rate - 1) / track.rate
+  limit = Int(min(reach, geometry.beyond_reach))
   List.filled_by(track.frames.size, at => {
-    length = span_length(track.frames, at, steps) else return Verdict.unknown
-    Verdict.of(length * track.rate < limit)
+    (from, to) = span_ends(track.frames, at, steps) else return Verdict.unknown
+    Verdict.of(geometry.is_closer(from, to, limit))
   })
 }
 

@@ -23,5 +23,16 @@ pub fn distance(a: Point, b: Point) -> Int {
   if squared - root * root > root { root + 1 } else { root }
 }
 
+// This is more than the distance between any two points.
+pub const beyond_reach = 3 * max_coordinate + 1
+
+// It needs no square root, so it's quicker than finding the distance.
+pub fn is_closer(a: Point, b: Point, length: Int) -> Bool {
+  require 0 <= length <= beyond_reach
+  claim result == (distance(a, b) < length)
+
+  length > 0 and squared_distance(a, b) <= length * (length - 1)
+}
+
 expect distance(Point { x: 1, y: 1 }, Point { x: -2, y: 5 }) == 5
 expect distance(Point { x: 0, y: 0 }, Point { x: 2, y: 2 }) == 3

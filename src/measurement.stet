@@ -106,22 +106,21 @@ fn find_visits(verdicts: [Verdict], gaps: Gaps) -> Visits {
     invariant visits.count <= verdicts[..at].count(each => each == :outside) + Int(is_visiting)
     invariant visits.count > 0 or not is_visiting
 
-    match verdict {
-      :inside => {
-        if not is_visiting { visits.count += 1 }
-        is_visiting = true
-        length += 1
-        break_start = at + 1
-        visits.longest = max(visits.longest, length)
+    if verdict == :inside {
+      if not is_visiting { visits.count += 1 }
+      is_visiting = true
+      length += 1
+      break_start = at + 1
+      visits.longest = max(visits.longest, length)
+    } else {
+      if verdict == :outside { is_visiting = false }
+      has_ended = match gaps {
+        :bridged => verdict == :outside
+        :end_a_stay(max_break) => at + 1 - break_start > max_break
       }
-      :outside => {
-        is_visiting = false
-        if gaps is :bridged { length = 0 }
-      }
-      :unknown => {}
-    }
 
-    if gaps is :end_a_stay(max_break) and at + 1 - break_start > max_break { length = 0 }
+      if has_ended { length = 0 }
+    }
   }
 
   visits

@@ -26,16 +26,15 @@ pub fn step_length(frames: [Point?], at: Size) -> Int? {
   geometry.distance(try frames[at - 1], try frames[at])
 }
 
-// The straight distance across that many steps around a tracked frame, in micrometers. If the
-// number is odd, the extra step comes before the frame.
-pub fn span_length(frames: [Point?], at: Size, steps: Size) -> Int? {
+// Where the mouse was at each end of that many steps around a tracked frame. If the number is odd,
+// the extra step comes before the frame.
+pub fn span_ends(frames: [Point?], at: Size, steps: Size) -> (Point, Point)? {
   require at < frames.size
-  claim if result is some(length) { 0 <= length <= 3 * geometry.max_coordinate }
 
   last = at + steps / 2
   first = last - steps
   if first < 0 or last >= frames.size or frames[at] is none { return none }
-  geometry.distance(try frames[first], try frames[last])
+  (try frames[first], try frames[last])
 }
 
 // `damaged` is `whole` with tracking lost at any number of frames.
