@@ -1,10 +1,22 @@
 // Bouts: the stretches in which a condition held for long enough, apart from short breaks.
+part bouts_lemmas
+
 import ./geometry { Point }
 import ./track { has_lost_frames }
 import ./verdict { Verdict, is_vaguer, lost_frames_are_unknown }
 
 // Both are numbers of frames.
 pub data BoutLimits { min_frames: Int, max_break: Size }
+
+table Kind | promoted: Verdict | demoted: Verdict {
+  possible | :unknown          | :outside
+  sure     | :inside           | :unknown
+}
+
+// Whether that kind of bout takes the frame as inside.
+fn Kind.takes(self, verdict: Verdict) -> Bool {
+  if self == :sure { verdict == :inside } else { verdict != :outside }
+}
 
 // Leaves inside just the tracked frames of sure bouts. Any other frame is unknown if it was
 // already, or if unknown frames could have put it in a bout.
@@ -19,50 +31,81 @@ pub fn keep_bouts(edit verdicts: [Verdict], frames: [Point?], limits: BoutLimits
   claim if limits.max_break == 0 { only_inside_frames_changed(old verdicts, verdicts) }
 
   // Possible bouts go first. Each sure bout lies within one, so it's still there to be found.
-  settle_runs(edit verdicts, frames, limits, each => each != :outside, :unknown, :outside)
-  settle_runs(edit verdicts, frames, limits, each => each == :inside, :inside, :unknown)
+  settle_runs(edit verdicts, frames, limits, :possible)
+  proof sure_bouts_remain(old verdicts, verdicts, limits)
+  settle_runs(edit verdicts, frames, limits, :sure)
 }
 
 // Joins runs across short breaks. Where that gives a bout, the tracked frames of its breaks are
 // promoted. Where it doesn't, the inside frames are demoted.
-fn settle_runs(
-  edit verdicts: [Verdict],
-  frames: [Point?],
-  limits: BoutLimits,
-  is_in_run: pure fn(Verdict) -> Bool,
-  promoted: Verdict,
-  demoted: Verdict,
-) {
+fn settle_runs(edit verdicts: [Verdict], frames: [Point?], limits: BoutLimits, kind: Kind) {
   require verdicts.size == frames.size
-  proved require is_in_run(:inside)
   claim every at, was in old verdicts {
-    verdicts[at]
-      == if is_in_bout((old verdicts).map(is_in_run), at, limits) {
-        if not is_in_run(was) and frames[at] is not none { promoted } else { was }
-      } else {
-        if was == :inside { demoted } else { was }
-      }
+    is_bout = is_in_bout(kind.marks(old verdicts), at, limits)
+    verdicts[at] == kind.settled(was, frames[at], is_bout)
   }
 
-  var start = skip_while(verdicts, 0, each => not is_in_run(each)), next = start
+  spec marks = kind.marks(verdicts)
+  spec runs = joined(marks, limits.max_break)
+  var start = skip_while(verdicts, 0, each => not kind.takes(each)), next = start
+  proof gap_is_joined(marks, 0, start, limits.max_break)
   while next < verdicts.size {
-    end = skip_while(verdicts, next, is_in_run)
-    next = skip_while(verdicts, end, each => not is_in_run(each))
+    decreases verdicts.size - next
+    invariant start <= next <= verdicts.size
+    invariant if next < verdicts.size { marks[next] } else { start == next }
+    invariant start == 0 or start == verdicts.size or not runs[start - 1]
+    invariant every at in start..next { runs[at] }
+    invariant every at in start..verdicts.size { verdicts[at] == (old verdicts)[at] }
+    invariant every at in 0..start {
+      verdicts[at] == kind.settled((old verdicts)[at], frames[at], is_in_bout(marks, at, limits))
+    }
+
+    end = skip_while(verdicts, next, each => kind.takes(each))
+    next = skip_while(verdicts, end, each => not kind.takes(each))
+    prove every at in start..end { runs[at] }
+    proof gap_is_joined(marks, end, next, limits.max_break)
     if next < verdicts.size and next - end <= limits.max_break { continue }
 
     // The frames from `start` to `end` are one whole run, with its breaks.
+    proof whole_run(marks, start, end, limits)
+    prove every at in end..next { not is_in_bout(marks, at, limits) }
+    spec before = verdicts
     if end - start < limits.min_frames {
       for at in start..end {
-        if verdicts[at] == :inside { verdicts[at] = demoted }
+        invariant every each, was in before {
+          verdicts[each] == if start <= each < at and was == :inside { kind.demoted } else { was }
+        }
+
+        if verdicts[at] == :inside { verdicts[at] = kind.demoted }
       }
     } else if limits.max_break > 0 {
       for at in start..end {
-        if not is_in_run(verdicts[at]) and frames[at] is not none { verdicts[at] = promoted }
+        invariant every each, was in before {
+          verdicts[each]
+            == if start <= each < at and not marks[each] and frames[each] is not none {
+              kind.promoted
+            } else {
+              was
+            }
+        }
+
+        if not kind.takes(verdicts[at]) and frames[at] is not none { verdicts[at] = kind.promoted }
       }
     }
 
     start = next
   }
+}
+
+spec fn Kind.marks(self, verdicts: [Verdict]) -> [Bool] {
+  claim result.size == verdicts.size and every at, each in verdicts { result[at] == @takes(each) }
+
+  if self == :sure { surely(verdicts) } else { possibly(verdicts) }
+}
+
+spec fn Kind.settled(self, was: Verdict, frame: Point?, is_bout: Bool) -> Verdict {
+  if is_bout and not @takes(was) and frame is not none { return @promoted }
+  if not is_bout and was == :inside { @demoted } else { was }
 }
 
 fn skip_while(verdicts: [Verdict], from: Size, holds: pure fn(Verdict) -> Bool) -> Size {
@@ -104,6 +147,9 @@ pub spec fn is_in_bout(marks: [Bool], at: Int, limits: BoutLimits) -> Bool {
 
 spec fn joined(marks: [Bool], max_break: Int) -> [Bool] {
   claim result.size == marks.size
+  claim every at in 0..marks.size {
+    if marks[at] or max_break == 0 { result[at] == marks[at] }
+  }
 
   range_list(0, marks.size).map(at => marks[at] or is_in_short_break(marks, at, max_break))
 }
@@ -154,4 +200,8 @@ pub proof fn bouts_get_vaguer(
   require 0 <= at < clear.size, clear.size == whole.size
   claim bout_verdict(vague, damaged, at, limits) == :unknown
     or bout_verdict(vague, damaged, at, limits) == bout_verdict(clear, whole, at, limits)
+
+  bouts_grow(surely(vague), surely(clear), at, limits, limits)
+  bouts_grow(surely(clear), possibly(clear), at, limits, limits)
+  bouts_grow(possibly(clear), possibly(vague), at, limits, limits)
 }
