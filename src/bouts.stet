@@ -30,6 +30,13 @@ pub fn keep_bouts(edit verdicts: [Verdict], frames: [Point?], limits: BoutLimits
   // If no break is allowed, a bout never takes in a frame that was unknown or outside.
   claim if limits.max_break == 0 { only_inside_frames_changed(old verdicts, verdicts) }
 
+  // Nor does it ever reach further than one break from frames that were known to be inside.
+  claim every at in 0..verdicts.size {
+    if verdicts[at] == :inside { is_flanked(old verdicts, at, limits.max_break) }
+  } by {
+    sure_bouts_are_flanked(old verdicts, at, limits)
+  }
+
   // Possible bouts go first. Each sure bout lies within one, so it's still there to be found.
   settle_runs(edit verdicts, frames, limits, :possible)
   proof sure_bouts_remain(old verdicts, verdicts, limits)
@@ -135,10 +142,10 @@ pub spec fn bout_verdict(
 }
 
 // These mark the inside frames, with each unknown one taken as outside, or as inside.
-pub spec fn surely(verdicts: [Verdict]) -> [Bool] { verdicts.map(each => each == :inside) }
+spec fn surely(verdicts: [Verdict]) -> [Bool] { verdicts.map(each => each == :inside) }
 spec fn possibly(verdicts: [Verdict]) -> [Bool] { verdicts.map(each => each != :outside) }
 
-pub spec fn is_in_bout(marks: [Bool], at: Int, limits: BoutLimits) -> Bool {
+spec fn is_in_bout(marks: [Bool], at: Int, limits: BoutLimits) -> Bool {
   require 0 <= at < marks.size
 
   runs = joined(marks, limits.max_break)
@@ -168,6 +175,23 @@ spec fn only_inside_frames_changed(before: [Verdict], after: [Verdict]) -> Bool 
     and every at in 0..before.size { before[at] == :inside or after[at] == before[at] }
 }
 
+spec fn is_flanked(verdicts: [Verdict], at: Int, max_break: Int) -> Bool {
+  require 0 <= at < verdicts.size
+
+  any before in 0..=at {
+    any after in at..verdicts.size {
+      verdicts[before] == :inside and verdicts[after] == :inside and after - before - 1 <= max_break
+    }
+  }
+}
+
+// Marks each frame that lies in a sure bout, even a lost one.
+pub spec fn sure_bouts(verdicts: [Verdict], limits: BoutLimits) -> [Bool] {
+  claim result.size == verdicts.size
+
+  range_list(0, verdicts.size).map(at => is_in_bout(surely(verdicts), at, limits))
+}
+
 // How far back from `at` the frames all have that mark.
 spec fn run_start(marks: [Bool], at: Int, mark: Bool) -> Int {
   require 0 <= at <= marks.size
@@ -187,6 +211,8 @@ spec fn run_end(marks: [Bool], at: Int, mark: Bool) -> Int {
   run_end(marks, at + 1, mark)
 }
 
+// ## What follows from that
+
 // Knowing less about some frames can't make a bout, or rule one out.
 pub proof fn bouts_get_vaguer(
   damaged: [Point?],
@@ -204,4 +230,81 @@ pub proof fn bouts_get_vaguer(
   bouts_grow(surely(vague), surely(clear), at, limits, limits)
   bouts_grow(surely(clear), possibly(clear), at, limits, limits)
   bouts_grow(possibly(clear), possibly(vague), at, limits, limits)
+}
+
+pub proof fn longer_breaks_keep_bouts(
+  verdicts: [Verdict],
+  frames: [Point?],
+  limits: BoutLimits,
+  looser: BoutLimits,
+) {
+  require verdicts.size == frames.size
+  require looser.min_frames == limits.min_frames, looser.max_break >= limits.max_break
+  claim every at in 0..frames.size {
+    if bout_verdict(verdicts, frames, at, limits) == :inside {
+      bout_verdict(verdicts, frames, at, looser) == :inside
+    }
+  } by {
+    bouts_grow(surely(verdicts), surely(verdicts), at, limits, looser)
+  }
+}
+
+// The bouts can be read back from the verdicts: each inside frame is in one, and the next inside
+// frame is in the same one just if it follows within `max_break` frames.
+pub spec fn show_their_bouts(verdicts: [Verdict], in_bout: [Bool], max_break: Int) -> Bool {
+  in_bout.size == verdicts.size
+    and (every at in 0..verdicts.size {
+      if verdicts[at] == :inside { in_bout[at] }
+    })
+    and every start in 1..verdicts.size {
+      every end in start..verdicts.size {
+        if is_break(verdicts, start, end) {
+          are_marked(in_bout, start, end) == (end - start <= max_break)
+        }
+      }
+    }
+}
+
+pub spec fn is_break(verdicts: [Verdict], start: Int, end: Int) -> Bool {
+  1 <= start <= end < verdicts.size
+    and verdicts[start - 1] == :inside
+    and verdicts[end] == :inside
+    and every at in start..end { verdicts[at] != :inside }
+}
+
+pub spec fn are_marked(marks: [Bool], start: Int, end: Int) -> Bool {
+  0 <= start and end <= marks.size and every at in start..end { marks[at] }
+}
+
+pub proof fn sure_bouts_show(
+  of: [Verdict],
+  frames: [Point?],
+  limits: BoutLimits,
+  verdicts: [Verdict],
+) {
+  require lost_frames_are_unknown(frames, of), verdicts.size == of.size
+  require every at in 0..of.size { verdicts[at] == bout_verdict(of, frames, at, limits) }
+  claim show_their_bouts(verdicts, sure_bouts(of, limits), limits.max_break)
+
+  in_bout = sure_bouts(of, limits)
+  prove every start in 1..verdicts.size {
+    every end in start..verdicts.size {
+      if is_break(verdicts, start, end) {
+        are_marked(in_bout, start, end) == (end - start <= limits.max_break)
+      }
+    }
+  } by {
+    if end - start <= limits.max_break {
+      prove every at in start..end { in_bout[at] } by {
+        near_bouts_are_one(surely(of), start, at, end, limits)
+      }
+    } else if are_marked(in_bout, start, end) {
+      prove every at in start..end {
+        in_bout[at] and verdicts[at] != :inside and not surely(of)[at]
+      }
+
+      prove in_bout[start]
+      long_break_is_no_bout(surely(of), start, end, limits)
+    }
+  }
 }

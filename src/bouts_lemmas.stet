@@ -31,13 +31,7 @@ proof fn whole_run(marks: [Bool], start: Int, end: Int, limits: BoutLimits) {
 }
 
 // A bout lies within a bout for as long as its own marks stay, whatever else is marked or joined.
-pub proof fn bouts_grow(
-  marks: [Bool],
-  more: [Bool],
-  at: Int,
-  limits: BoutLimits,
-  looser: BoutLimits,
-) {
+proof fn bouts_grow(marks: [Bool], more: [Bool], at: Int, limits: BoutLimits, looser: BoutLimits) {
   require 0 <= at < marks.size, more.size == marks.size
   require looser.min_frames == limits.min_frames, looser.max_break >= limits.max_break
   require every each in 0..marks.size {
@@ -81,4 +75,36 @@ proof fn sure_bouts_remain(before: [Verdict], after: [Verdict], limits: BoutLimi
     bouts_grow(surely(before), surely(after), at, limits, limits)
     bouts_grow(surely(after), surely(before), at, limits, limits)
   }
+}
+
+proof fn sure_bouts_are_flanked(verdicts: [Verdict], at: Int, limits: BoutLimits) {
+  require 0 <= at < verdicts.size
+  claim if is_in_bout(surely(verdicts), at, limits) { is_flanked(verdicts, at, limits.max_break) }
+
+  marks = surely(verdicts)
+  if is_in_bout(marks, at, limits) and not marks[at] {
+    prove verdicts[run_start(marks, at, false) - 1] == :inside
+    prove verdicts[run_end(marks, at, false)] == :inside
+  }
+}
+
+proof fn near_bouts_are_one(marks: [Bool], start: Int, at: Int, end: Int, limits: BoutLimits) {
+  require 1 <= start <= at < end < marks.size, end - start <= limits.max_break
+  require is_in_bout(marks, start - 1, limits), is_in_bout(marks, end, limits)
+  claim is_in_bout(marks, at, limits)
+
+  prove every each in start..end { joined(marks, limits.max_break)[each] } by {
+    gap_is_joined(
+      marks,
+      run_start(marks, each, false),
+      run_end(marks, each, false),
+      limits.max_break,
+    )
+  }
+}
+
+proof fn long_break_is_no_bout(marks: [Bool], start: Int, end: Int, limits: BoutLimits) {
+  require 0 <= start, end <= marks.size, end - start > limits.max_break
+  require every at in start..end { not marks[at] }
+  claim not is_in_bout(marks, start, limits)
 }

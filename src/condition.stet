@@ -87,6 +87,7 @@ pub fn Condition.max_break(self, rate: Millihertz) -> Size {
 // A verdict for each frame, as README.md describes it.
 pub spec fn Condition.verdicts(self, track: Track) -> [Verdict] {
   claim result.size == track.frames.size
+  claim lost_frames_are_unknown(track.frames, result)
 
   frames = range_list(0, track.frames.size)
   match @rule.value {
@@ -106,6 +107,12 @@ pub spec fn Condition.verdicts(self, track: Track) -> [Verdict] {
     :still(below, over) =>
       frames.map(at => verdict_of(is_still(track, at, below, steps_in(over, track.rate))))
   }
+}
+
+// Marks the frames of its sure bouts, if the condition is itself about bouts.
+pub spec fn Condition.sure_bouts(self, track: Track) -> [Bool]? {
+  :bouts(part, at_least, max_break) = @rule.value else return none
+  bouts.sure_bouts(part.verdicts(track), bout_limits(at_least, max_break, track.rate))
 }
 
 spec fn verdict_of(holds: Bool?) -> Verdict {
@@ -234,6 +241,44 @@ fn judge_stillness(track: Track, below: Speed, steps: Size) -> List<Verdict> {
     (from, to) = span_ends(track.frames, at, steps) else return Verdict.unknown
     Verdict.of(geometry.is_closer(from, to, limit))
   })
+}
+
+// ## Breaks
+
+// Raising `max_break` never takes a frame out of the inside frames.
+pub proof fn Condition.keeps_inside_frames(
+  self,
+  track: Track,
+  at_least: Milliseconds,
+  shorter: Milliseconds,
+  longer: Milliseconds,
+) {
+  require shorter <= longer, @size < max_size
+  claim every at in 0..track.frames.size {
+    strict = Condition { rule: Frozen.of(:bouts(self, at_least, shorter)), size: @size + 1 }
+    loose = Condition { rule: Frozen.of(:bouts(self, at_least, longer)), size: @size + 1 }
+    if strict.verdicts(track)[at] == :inside { loose.verdicts(track)[at] == :inside }
+  }
+
+  bouts.longer_breaks_keep_bouts(
+    @verdicts(track),
+    track.frames,
+    bout_limits(at_least, shorter, track.rate),
+    bout_limits(at_least, longer, track.rate),
+  )
+}
+
+pub proof fn Condition.shows_its_bouts(self, track: Track) {
+  claim if @sure_bouts(track) is some(in_bout) {
+    bouts.show_their_bouts(@verdicts(track), in_bout, @max_break(track.rate))
+  } else {
+    @max_break(track.rate) == 0
+  }
+
+  if @rule.value is :bouts(part, at_least, max_break) {
+    limits = bout_limits(at_least, max_break, track.rate)
+    bouts.sure_bouts_show(part.verdicts(track), track.frames, limits, @verdicts(track))
+  }
 }
 
 // ## Lost tracking

@@ -1,4 +1,7 @@
 // What a track and its verdicts add up to.
+part measurement_lemmas
+
+import ./bouts { are_marked, is_break, show_their_bouts }
 import ./condition { Condition }
 import ./geometry { Point }
 import ./track { Frames, Millihertz, Track, has_lost_frames, step_length }
@@ -62,6 +65,11 @@ spec fn stay_before(verdicts: [Verdict], end: Int, gaps: Gaps) -> Int {
 // The frames before `end` since the last one that's inside.
 spec fn break_before(verdicts: [Verdict], end: Int) -> Int {
   claim result >= 0
+  claim if 0 <= end <= verdicts.size {
+    result <= end
+      and (result == end or verdicts[end - result - 1] == :inside)
+      and every at in end - result..end { verdicts[at] != :inside }
+  }
 
   if not (1 <= end <= verdicts.size) or verdicts[end - 1] == :inside { return 0 }
   break_before(verdicts, end - 1) + 1
@@ -124,6 +132,42 @@ fn find_visits(verdicts: [Verdict], gaps: Gaps) -> Visits {
   }
 
   visits
+}
+
+// ## The longest bout
+
+// For bouts of stillness or movement, the longest stay is the most inside frames of one sure bout.
+// For any other condition with a speed in it, every frame that isn't inside ends a stay.
+pub proof fn longest_is_one_sure_bout(condition: Condition, track: Track) {
+  require condition.uses_speed()
+  claim if condition.sure_bouts(track) is some(in_bout) {
+    measured = measure(track.frames, condition.judge(track), gaps_for(condition, track.rate))
+    is_fullest_bout(condition.verdicts(track), in_bout, measured.visits.longest)
+  } else {
+    gaps_for(condition, track.rate) == :end_a_stay(0)
+  }
+
+  condition.shows_its_bouts(track)
+  if condition.sure_bouts(track) is some(in_bout) {
+    longest_stay_is_fullest_bout(
+      condition.verdicts(track),
+      in_bout,
+      condition.max_break(track.rate),
+    )
+  }
+}
+
+spec fn is_fullest_bout(verdicts: [Verdict], in_bout: [Bool], inside: Int) -> Bool {
+  (every end in 0..=verdicts.size { bout_before(verdicts, in_bout, end) <= inside })
+    and any end in 0..=verdicts.size { bout_before(verdicts, in_bout, end) == inside }
+}
+
+// The inside frames before `end`, counting back to the last frame that's in no bout.
+spec fn bout_before(verdicts: [Verdict], in_bout: [Bool], end: Int) -> Int {
+  claim result >= 0
+
+  if not (1 <= end <= min(verdicts.size, in_bout.size)) or not in_bout[end - 1] { return 0 }
+  bout_before(verdicts, in_bout, end - 1) + Int(verdicts[end - 1] == :inside)
 }
 
 // ## Distance
