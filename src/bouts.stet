@@ -55,7 +55,6 @@ fn settle_runs(edit verdicts: [Verdict], frames: [Point?], limits: BoutLimits, k
   spec marks = kind.marks(verdicts)
   spec runs = joined(marks, limits.max_break)
   var start = skip_while(verdicts, 0, each => not kind.takes(each)), next = start
-  proof gap_is_joined(marks, 0, start, limits.max_break)
   while next < verdicts.size {
     decreases verdicts.size - next
     invariant start <= next <= verdicts.size
@@ -69,33 +68,17 @@ fn settle_runs(edit verdicts: [Verdict], frames: [Point?], limits: BoutLimits, k
 
     end = skip_while(verdicts, next, each => kind.takes(each))
     next = skip_while(verdicts, end, each => not kind.takes(each))
-    prove every at in start..end { runs[at] }
     proof gap_is_joined(marks, end, next, limits.max_break)
     if next < verdicts.size and next - end <= limits.max_break { continue }
 
     // The frames from `start` to `end` are one whole run, with its breaks.
     proof whole_run(marks, start, end, limits)
-    prove every at in end..next { not is_in_bout(marks, at, limits) }
-    spec before = verdicts
     if end - start < limits.min_frames {
       for at in start..end {
-        invariant every each, was in before {
-          verdicts[each] == if start <= each < at and was == :inside { kind.demoted } else { was }
-        }
-
         if verdicts[at] == :inside { verdicts[at] = kind.demoted }
       }
     } else if limits.max_break > 0 {
       for at in start..end {
-        invariant every each, was in before {
-          verdicts[each]
-            == if start <= each < at and not marks[each] and frames[each] is not none {
-              kind.promoted
-            } else {
-              was
-            }
-        }
-
         if not kind.takes(verdicts[at]) and frames[at] is not none { verdicts[at] = kind.promoted }
       }
     }
@@ -227,8 +210,11 @@ pub proof fn bouts_get_vaguer(
   claim bout_verdict(vague, damaged, at, limits) == :unknown
     or bout_verdict(vague, damaged, at, limits) == bout_verdict(clear, whole, at, limits)
 
+  // Each of these kinds of bout lies within the next.
   bouts_grow(surely(vague), surely(clear), at, limits, limits)
   bouts_grow(surely(clear), possibly(clear), at, limits, limits)
+
+  // So a frame that's in no possible bout of `vague` is in none of `clear`.
   bouts_grow(possibly(clear), possibly(vague), at, limits, limits)
 }
 
@@ -294,17 +280,10 @@ pub proof fn sure_bouts_show(
       }
     }
   } by {
-    if end - start <= limits.max_break {
-      prove every at in start..end { in_bout[at] } by {
-        near_bouts_are_one(surely(of), start, at, end, limits)
-      }
-    } else if are_marked(in_bout, start, end) {
+    if end - start > limits.max_break and are_marked(in_bout, start, end) {
       prove every at in start..end {
         in_bout[at] and verdicts[at] != :inside and not surely(of)[at]
       }
-
-      prove in_bout[start]
-      long_break_is_no_bout(surely(of), start, end, limits)
     }
   }
 }

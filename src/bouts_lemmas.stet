@@ -8,10 +8,6 @@ proof fn gap_is_joined(marks: [Bool], start: Int, end: Int, max_break: Int) {
   claim every at in start..end {
     joined(marks, max_break)[at] == (0 < start and end < marks.size and end - start <= max_break)
   }
-
-  prove every at in start..end {
-    run_start(marks, at, false) == start and run_end(marks, at, false) == end
-  }
 }
 
 // A whole run is a bout just if it's long enough.
@@ -22,11 +18,6 @@ proof fn whole_run(marks: [Bool], start: Int, end: Int, limits: BoutLimits) {
   require end == marks.size or not joined(marks, limits.max_break)[end]
   claim every at in start..end {
     is_in_bout(marks, at, limits) == (end - start >= limits.min_frames)
-  }
-
-  runs = joined(marks, limits.max_break)
-  prove every at in start..end {
-    run_start(runs, at, true) == start and run_end(runs, at, true) == end
   }
 }
 
@@ -43,18 +34,16 @@ proof fn bouts_grow(marks: [Bool], more: [Bool], at: Int, limits: BoutLimits, lo
   if not is_in_bout(marks, at, limits) { return }
   start = run_start(joined(marks, limits.max_break), at, true)
   end = run_end(joined(marks, limits.max_break), at, true)
-  whole_run(marks, start, end, limits)
   prove every each in start..end { joined(more, looser.max_break)[each] } by {
     if not marks[each] {
       before = run_start(marks, each, false) - 1
       after = run_end(marks, each, false)
       gap_is_joined(marks, before + 1, after, limits.max_break)
-      prove start <= before and after < end
-      prove more[before] and more[after]
     }
   }
 }
 
+// Dropping the inside frames that are in no possible bout leaves the sure bouts as they were.
 proof fn sure_bouts_remain(before: [Verdict], after: [Verdict], limits: BoutLimits) {
   require after.size == before.size
   require every at in 0..before.size {
@@ -68,10 +57,9 @@ proof fn sure_bouts_remain(before: [Verdict], after: [Verdict], limits: BoutLimi
   } by {
     prove every each in 0..before.size {
       if is_in_bout(surely(before), each, limits) { is_in_bout(possibly(before), each, limits) }
-    } by {
-      bouts_grow(surely(before), possibly(before), each, limits, limits)
     }
 
+    // None is lost, and none is gained.
     bouts_grow(surely(before), surely(after), at, limits, limits)
     bouts_grow(surely(after), surely(before), at, limits, limits)
   }
@@ -80,31 +68,4 @@ proof fn sure_bouts_remain(before: [Verdict], after: [Verdict], limits: BoutLimi
 proof fn sure_bouts_are_flanked(verdicts: [Verdict], at: Int, limits: BoutLimits) {
   require 0 <= at < verdicts.size
   claim if is_in_bout(surely(verdicts), at, limits) { is_flanked(verdicts, at, limits.max_break) }
-
-  marks = surely(verdicts)
-  if is_in_bout(marks, at, limits) and not marks[at] {
-    prove verdicts[run_start(marks, at, false) - 1] == :inside
-    prove verdicts[run_end(marks, at, false)] == :inside
-  }
-}
-
-proof fn near_bouts_are_one(marks: [Bool], start: Int, at: Int, end: Int, limits: BoutLimits) {
-  require 1 <= start <= at < end < marks.size, end - start <= limits.max_break
-  require is_in_bout(marks, start - 1, limits), is_in_bout(marks, end, limits)
-  claim is_in_bout(marks, at, limits)
-
-  prove every each in start..end { joined(marks, limits.max_break)[each] } by {
-    gap_is_joined(
-      marks,
-      run_start(marks, each, false),
-      run_end(marks, each, false),
-      limits.max_break,
-    )
-  }
-}
-
-proof fn long_break_is_no_bout(marks: [Bool], start: Int, end: Int, limits: BoutLimits) {
-  require 0 <= start, end <= marks.size, end - start > limits.max_break
-  require every at in start..end { not marks[at] }
-  claim not is_in_bout(marks, start, limits)
 }

@@ -8,23 +8,11 @@ proof fn longest_stay_is_fullest_bout(verdicts: [Verdict], in_bout: [Bool], max_
       is_fullest_bout(verdicts, in_bout, visits.longest)
     }
   } by {
-    prove bout_before(verdicts, in_bout, 0) == 0
     prove every end in 0..=verdicts.size {
       bout_before(verdicts, in_bout, end) <= visits.longest
     } by {
       start = end - break_before(verdicts, end)
       counts_agree(verdicts, in_bout, max_break, start)
-      counts_across_break(verdicts, in_bout, max_break, start, end)
-    }
-
-    prove every end in 0..=verdicts.size {
-      if stay_before(verdicts, end, :end_a_stay(max_break)) == visits.longest {
-        is_fullest_bout(verdicts, in_bout, visits.longest)
-      }
-    } by {
-      start = end - break_before(verdicts, end)
-      counts_agree(verdicts, in_bout, max_break, start)
-      counts_across_break(verdicts, in_bout, max_break, start, end)
     }
   }
 }
@@ -40,7 +28,6 @@ proof fn counts_agree(verdicts: [Verdict], in_bout: [Bool], max_break: Size, end
   start = end - 1 - break_before(verdicts, end - 1)
   counts_agree(verdicts, in_bout, max_break, start)
   counts_across_break(verdicts, in_bout, max_break, start, end - 1)
-  prove start == 0 or is_break(verdicts, start, end - 1)
 }
 
 // Until the next inside frame, each count either stays as it is or drops to 0.
