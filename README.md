@@ -32,6 +32,22 @@ They are:
     {"id":6,"result":{"animal":"m1","frames":7,"inside":2,"outside":3,"unknown":2,"seconds":2.000,"distance":8.000,"visits":1,"longest_visit":1.000,"first_visit_at":2.000}}
     {"id":6,"done":{"animals":1}}
 
+## Scoring freezing
+
+A tracker's jitter looks like movement from one frame to the next, and each lost frame cuts a bout in two. So take the speed `over` a short span, and let a bout survive breaks of up to `max_break`. On a new connection, this finds bouts of at least 2 s under 20 mm/s:
+
+    {"id":1,"call":"still","speed":20,"over":0.2}
+    {"id":2,"call":"bouts","of":1,"at_least":2,"max_break":0.3}
+    {"id":3,"call":"measure","of":2,"group":"control"}
+
+In each result, `seconds` is the time frozen, and `longest_visit` is the most of it in one bout. These values suit a simulated track at 30 frames a second, with 0.3 mm of jitter and 5% of its frames lost. Check yours against a recording that was scored by hand, and bear in mind that:
+
+- Only the two ends of a span are compared, so **a mouse that goes out and back within a span can count as still.** A span also blurs the ends of a bout by up to half its length.
+- A break counts as frozen, even if the mouse really moved in it.
+- A lost frame adds no time, even in a bout. With 5% of frames lost, `seconds` is about 5% short.
+- `distance` adds up the recorded steps, jitter included. Positions are never smoothed or filled in.
+- For freezing in a zone or a window, combine that with `still` first, and make `bouts` of the result. If you combine the bouts instead, each lost frame ends `longest_visit`.
+
 ## The protocol
 
 Each request and each reply is a line of JSON. A request has a whole-number `id` of your choosing, a `call` and that call's fields. It ends with one reply that has its `id` and either `done`, or an `error` and a `message`. The error is `invalid` for a missing, unknown or out-of-range field, and src/refusal.stet lists the others. If you close your sending side while a measurement runs, a reply may begin with spaces: the server sends one for each second of waiting, to see that you're still there.
@@ -60,13 +76,19 @@ A handle stands for a condition, and can be used with any track. Each call below
 | `polygon` | `corners` | the same |
 | `near_wall` | `of` (a zone), `within` | the mouse is at most that far from the zone's outline, on either side |
 | `window` | `from`, `to` | its time is at least `from` and less than `to` |
-| `still` | `speed` | the mouse came from the frame before at less than that speed, in mm/s |
-| `moving` | `speed` | it came at that speed or more |
-| `bouts` | `of`, `at_least` | it's in an unbroken run of inside frames that lasts at least that long |
+| `still` | `speed`, and optionally `over` | the mouse's speed is less than that, in mm/s |
+| `moving` | the same | its speed is that or more |
+| `bouts` | `of`, `at_least`, and optionally `max_break` | it's in a run of inside frames that lasts at least that long, with any short breaks included |
 | `not` | `of` | it's outside that handle |
 | `all`, `any` | `of` (a list) | it's inside all of those handles, or any of them |
 
-At each frame, a condition is **inside**, **outside** or **unknown**. A lost frame is always unknown. So is the speed at the first frame and just after a gap, though another part of an `all` or an `any` may settle such a frame. A run that's too short for a bout is unknown if the unknown frames around it could have made it long enough.
+At each frame, a condition is **inside**, **outside** or **unknown**. A lost frame is always unknown. Where a tracked frame is unknown for one part of an `all` or an `any`, another part may settle it.
+
+`at_least`, `over` and `max_break` go from 0 to 10 million seconds. The last two are 0 if they're left out.
+
+**A speed** is taken over a span of k steps, where k is `over` times the track's `fps`, rounded to the nearest whole number, halves up, and at least 1. For frame n, it's the straight distance from frame n − ⌈k/2⌉ to frame n + ⌊k/2⌋, divided by k / `fps`. It's unknown if either of those is lost or beyond the track. So without `over`, it's the step from the frame before, and is unknown at the first frame and just after a gap.
+
+**A bout** is a run of frames inside `of` that lasts at least `at_least`. Neighboring runs are first joined across each break that lasts at most `max_break`, where n frames last n / `fps`. Frames before the first run or after the last are no break. A bout is *sure* if it's found with every frame that's unknown for `of` taken as outside, and *possible* if it's found with them all taken as inside. A tracked frame is inside if it lies in a sure bout, whatever `of` says of it. It's outside if it lies in no possible bout and isn't unknown for `of`. Otherwise it's unknown.
 
 ### Measurements
 
@@ -82,7 +104,7 @@ Measurements run concurrently, so their replies may be interleaved, and you can 
 - `seconds` is the time inside.
 - `distance` adds up the steps that lead from a tracked frame to the next frame, where that's inside.
 - `visits` counts the stays inside. Only an outside frame ends one.
-- `longest_visit` is the most time inside during one visit. If the condition has a `still` or a `moving` in it, it's the longest unbroken run of inside frames instead, since the mouse may have moved while it was lost.
+- `longest_visit` is the most time inside during one visit. If the condition has a `still` or a `moving` in it, it's the longest unbroken run of inside frames instead, since the mouse may have moved while it was lost. But if such a handle is itself a `bouts`, it's the most time inside during one sure bout, where a lost frame neither ends the bout nor adds time. An `all` or an `any` of just one handle counts as that handle.
 - `first_visit_at` is when the first visit began, or `null`.
 
 ### Limits
@@ -95,7 +117,7 @@ Measurements run concurrently, so their replies may be interleaved, and you can 
 | A connection | 10,000 handles, and 256 measurements in progress |
 | A condition | 1,000 parts, counting each use of a handle, each join and each corner of a zone |
 
-On the longest track, a condition like the example's takes under a second, and the most complex takes about 25 seconds. Large measurements queue for the cores. Addresses take turns, but tools at one address share a queue, so several of those can hold up its other large ones for a minute or more.
+`over` and `max_break` add no parts, and a measurement's time doesn't grow with their size. On the longest track, a condition like the example's takes under a second, and the most complex, such as `bouts` nested 999 deep, takes about a minute. Large measurements queue for the cores. Addresses take turns, but tools at one address share a queue, so several of those can hold up its other large ones for a minute or more.
 
 ## What's proved, and what's tested
 
@@ -103,8 +125,9 @@ The proofs begin at a request that has been parsed, and end at the values in a r
 
 **Verdicts**
 
-- Every frame of every track gets exactly the verdict that the table of handles gives it, however conditions are combined. That includes bouts, and times and speeds at any frame rate, where a speed is taken from a step that's rounded to 0.001 mm.
-- A lost frame is unknown for every condition. `still` is unknown exactly at the first frame, at a lost one and just after a lost one.
+- Every frame of every track gets exactly the verdict that the section on handles gives it, however conditions are combined. That includes bouts with breaks, and times, spans and speeds at any frame rate, where a speed is taken from a distance that's rounded to 0.001 mm.
+- A lost frame is unknown for every condition. `still` is unknown exactly there, and where an end of its span is lost or beyond the track.
+- A frame that's inside a `bouts` is inside its `of`, or lies between two such frames with at most `max_break` between them. Raising `max_break` never takes a frame out of that handle's inside frames.
 - A circle or a rectangle contains just the points within it. A polygon contains its outline, and the points from which a ray crosses that an odd number of times. A point is near a wall just if some spot on the outline is that close.
 - That each call builds the condition that it names, from its own fields, is only tested.
 
@@ -112,8 +135,8 @@ The proofs begin at a request that has been parsed, and end at the values in a r
 
 - The counts of frames inside, outside and unknown match the verdicts, and add up to the track's length.
 - Distance is exactly the sum of the steps between neighboring tracked frames that end inside, so a gap adds nothing.
-- The number of visits, the longest and the first are exact. A result carries these totals unchanged, with its times to the nearest millisecond.
-- Losing any of a track's frames can only turn verdicts into unknown. It never adds time inside, distance or visits. It never lengthens `longest_visit` if the condition has a speed in it, though it can join two visits to a place into a longer one. Telling whether a condition has a speed in it is only tested.
+- The number of visits, the longest and the first are exact. For `bouts` with a speed in it, the longest is the most time inside during one sure bout. A result carries these totals unchanged, with its times to the nearest millisecond.
+- Whatever `over` and `max_break` are, losing any of a track's frames can only turn verdicts into unknown. It never adds time inside, distance or visits. It never lengthens `longest_visit` if the condition has a speed in it, though it can join two visits to a place into a longer one. Telling whether a condition has a speed in it is only tested.
 - A track's pages of spans go from its first frame to its last with no gap or overlap, and come from the same verdicts as its totals.
 
 **Handles and measurements**
@@ -131,4 +154,4 @@ The proofs begin at a request that has been parsed, and end at the values in a r
 
 **Checked as the server runs:** the ranges of a request's fields, the room in memory, and any arithmetic that the compiler couldn't show to be safe.
 
-**Only tested,** besides the above, are reading and writing JSON, most refusals, and how connections end. A slow model, with its own geometry, is compared with the code on generated tracks in the plane, with polygons and at rates such as 29.97. The real server runs on a simulated network, where what `measure` and `spans` send is compared with that model too. Cancels, racing uploads, slow readers and a release in the middle of a stream are tested there. Scripts try the built server with the longest track, many clients, tools that compete for too little memory, and tools that leave in the middle of a measurement.
+**Only tested,** besides the above, are reading and writing JSON, most refusals, how long measurements take, and how connections end. A slow model, with its own geometry, is compared with the code on generated tracks in the plane, with polygons and at rates such as 29.97, and for freezing, on every track of seven frames between two spots. The real server runs on a simulated network, where what `measure` and `spans` send is compared with that model too. Freezing on a jittery ten-minute track, cancels, racing uploads, slow readers and a release in the middle of a stream are tested there. Scripts try the built server with the longest track, the largest `over` and `max_break`, many clients, tools that compete for too little memory, and tools that leave in the middle of a measurement.
