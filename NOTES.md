@@ -1,7 +1,7 @@
 # Notes
 
 ## Open questions
-- **Is an `all` or `any` that lists one handle twice "of just one handle"?** Here it isn't. Only a list of one counts as that handle, so with `[2,2]`, as with the `not` of a `not`, a lost frame in a bout ends `longest_visit`.
+- **What does `after` say when the mouse may have been inside `of` unseen?** The ticket gives only inside and outside, but rules 1 and 7 outrank it. So a lost frame is unknown, even just after a touch. A tracked frame is unknown too, if `of` was never inside within `lasting` but was unknown at some frame there, since that frame may have hidden a touch. No time inside is lost by the second, but on a track with frequent dropouts few frames are outside. Then the handle's `visits` run together, and its `not` is seldom inside. Calling those frames outside would mean giving up rule 7.
 
 ## Rules that must always hold
 1. A frame with lost tracking is unknown, whatever I ask about it.
@@ -10,9 +10,11 @@
 4. Releasing a handle never disturbs a measurement, or another handle, that already uses it.
 5. A group's measurement gives me each animal once, one at a time, and then says that it has ended.
 6. Nobody measures half a track, and an upload never overwrites another.
-7. Whatever `over` and `max_break` are, losing frames can only turn verdicts into unknown. It never adds time inside, distance or visits, or lengthens the longest stillness or movement.
+7. Whatever `over`, `max_break` and `lasting` are, losing frames can only turn verdicts into unknown. It never adds time inside, distance or visits, or lengthens the longest stillness or movement.
 8. Raising `max_break` never takes a frame out of that `bouts` handle's inside frames.
 9. Positions are never smoothed or filled in.
+10. A frame that's inside `of` is inside its `after`.
+11. Raising `lasting` never takes a frame out of that `after` handle's inside frames.
 
 ## Other rules
 - To replace a track, remove it first. A name that's taken is refused when the upload's last piece arrives, and that upload is dropped.
@@ -21,7 +23,10 @@
 - Names are compared and ordered byte by byte, so `M1` isn't `m1`, and `m10` comes before `m2`.
 - Each step is rounded to 0.001 mm before it's added to a distance or turned into a speed. At 30 frames a second, that can move a speed by 0.015 mm/s, and at 10,000 by 5 mm/s. A span of k steps is rounded once, which moves its speed a kth as much.
 - A rate has three decimal places too. One frame a minute becomes 0.017 a second, so an hour of time-lapse is reported as 3,529 seconds.
-- `over` and `max_break` are rounded to 0.001 s before they're turned into frames. At 30 frames a second, a `max_break` of 0.033 joins nothing, and 0.034 joins across one frame.
+- `over`, `max_break` and `lasting` are rounded to 0.001 s before they're turned into frames. At 30 frames a second, a `max_break` of 0.033 joins nothing, and 0.034 joins across one frame. Likewise a `lasting` of 0.033 adds no frame.
+- A `null` for any of those three is `invalid`.
+- Only a list of one makes an `all` or an `any` count as that handle. With `[2,2]`, as with the `not` of a `not`, a lost frame in a bout ends `longest_visit`.
+- An `after` has a speed in it if its `of` has, and isn't itself a `bouts`. So a lost frame ends its `longest_visit` just if there's a `still` or a `moving` in `of`, even when `lasting` is 0.
 - For `bouts` of `bouts`, `longest_visit` goes by the outer handle's own `max_break`.
 - Where a polygon crosses itself, a point is inside if it's enclosed an odd number of times.
 - A bout or a visit that's cut off by the start or end of the recording is judged by the part that was recorded.
