@@ -2,6 +2,7 @@
 //
 // A condition never changes, and it shares ownership of its parts. That's why releasing a handle
 // can't affect anything that was made from it.
+import ./aftermath { aftermath_verdict, prolong }
 import ./bouts { BoutLimits, bout_verdict, keep_bouts }
 import ./geometry { Length, Point }
 import ./refusal { Refusal }
@@ -21,6 +22,7 @@ type Rule =
   | window(from: Milliseconds, to: Milliseconds)
   | still(below: Speed, over: Milliseconds)
   | bouts(Condition, at_least: Milliseconds, max_break: Milliseconds)
+  | after(Condition, lasting: Milliseconds)
   | opposite(Condition)
   | both(Condition, Condition)
   | either(Condition, Condition)
@@ -56,6 +58,10 @@ pub fn Condition.bouts(self, at_least: Milliseconds, max_break: Milliseconds = 0
   make(:bouts(self, at_least, max_break), @size + 1)
 }
 
+pub fn Condition.after(self, lasting: Milliseconds) -> Condition {
+  make(:after(self, lasting), @size + 1)
+}
+
 pub fn Condition.opposite(self) -> Condition { make(:opposite(self), @size + 1) }
 
 pub fn Condition.both(self, other: Condition) -> Condition {
@@ -73,7 +79,7 @@ pub fn Condition.uses_speed(self) -> Bool {
   // allow(deep-input): a part is smaller than its whole, so `max_size` limits the depth.
   match @rule.value {
     :still(_, _) => true
-    :bouts(part, _, _) | :opposite(part) => part.uses_speed()
+    :bouts(part, _, _) | :after(part, _) | :opposite(part) => part.uses_speed()
     :both(a, b) | :either(a, b) => a.uses_speed() or b.uses_speed()
     :in_zone(_) | :near_wall(_, _) | :window(_, _) => false
   }
@@ -94,6 +100,10 @@ pub spec fn Condition.verdicts(self, track: Track) -> [Verdict] {
     :bouts(part, at_least, max_break) => {
       limits = bout_limits(at_least, max_break, track.rate)
       frames.map(at => bout_verdict(part.verdicts(track), track.frames, at, limits))
+    }
+    :after(part, lasting) => {
+      reach = frames_within(lasting, track.rate)
+      frames.map(at => aftermath_verdict(part.verdicts(track), track.frames, at, reach))
     }
     :opposite(part) => part.verdicts(track).map(each => verdict.opposite(each))
     :both(a, b) => frames.map(at => verdict.both(a.verdicts(track)[at], b.verdicts(track)[at]))
@@ -171,6 +181,11 @@ pub fn Condition.judge(self, track: Track) -> List<Verdict> {
     :bouts(part, at_least, max_break) => {
       var verdicts = part.judge(track)
       keep_bouts(edit verdicts, track.frames, bout_limits(at_least, max_break, track.rate))
+      verdicts
+    }
+    :after(part, lasting) => {
+      var verdicts = part.judge(track)
+      prolong(edit verdicts, track.frames, frames_within(lasting, track.rate))
       verdicts
     }
     :opposite(part) => part.judge(track).map(each => verdict.opposite(each))
@@ -305,7 +320,7 @@ pub proof fn Condition.gets_vaguer(self, damaged: Track, whole: Track) {
         )
       }
     }
-    :opposite(part) => part.gets_vaguer(damaged, whole)
+    :after(part, _) | :opposite(part) => part.gets_vaguer(damaged, whole)
     :both(a, b) | :either(a, b) => {
       a.gets_vaguer(damaged, whole)
       b.gets_vaguer(damaged, whole)

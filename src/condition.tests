@@ -50,6 +50,19 @@ test "a bout lasts at least as long as was asked" {
   expect moving.bouts(3001).draw("0011234466") == "?........."
 }
 
+test "an aftermath runs on through a gap, whose own frames stay unknown" {
+  expect nest().after(3000).draw("91?99999") == ".#?##?.."
+  expect nest().after(1000).draw("91??19") == ".#??##"
+  expect nest().after(3000).draw("") == ""
+}
+
+test "a frame is unknown if its aftermath could have begun unseen" {
+  expect nest().after(2000).draw("9?9999") == ".???.."
+  expect nest().after(2000).draw("9?19999") == ".?###.."
+  expect nest().after(0).draw("9?19") == ".?#."
+  expect still(1000).after(2000).draw("01234456") == "???..###"
+}
+
 test "one side of a combination can settle a tracked frame whose speed is unknown" {
   expect still(1000).both(nest()).draw("11?99?1") == "?#?..??"
   expect still(1000).either(nest()).draw("11?99?1") == "##??#?#"
@@ -78,4 +91,11 @@ test "neither a span nor a break adds a part" {
   for _ in 0..999 { deep = deep.bouts(1000, max_break: 1000) }
   expect deep.draw("0000") == "?##?"
   expect deep.opposite() fails :too_complex
+}
+
+test "an aftermath adds one part, however long it lasts" {
+  var deep = nest()
+  for _ in 0..999 { deep = deep.after(10_000_000_000) }
+  expect deep.draw("919?9") == ".##?#"
+  expect deep.after(0) fails :too_complex
 }

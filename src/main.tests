@@ -338,11 +338,11 @@ test "spans cover each track" with scenarios {
   })
 }
 
-// Draws the one animal's frames, with # for inside, a dot for outside and ? for unknown.
-fn draw(handle: Int) -> Text {
+// Draws an animal's frames, with # for inside, a dot for outside and ? for unknown.
+fn draw(handle: Int, animal_at: Int = 0) -> Text {
   replies = send_all("a", [request(2, "spans", "\"of\":{handle}," + `"group":"control"`)])
   var drawing = ""
-  for span in json.parse(replies[0]).at("result").at("spans").items() {
+  for span in json.parse(replies[animal_at]).at("result").at("spans").items() {
     mark = match span.at("verdict").text() {
       "inside" => "#"
       "outside" => "."
@@ -450,15 +450,15 @@ test "a connection may have 256 measurements in progress" with scenarios {
 
 // ## Freezing
 
-// Uploads the one animal, from each frame's x, or a dash where it's lost.
-fn upload_walk(xs: Str, fps: Int = 1) {
+// Uploads an animal, from each frame's x, or a dash where it's lost.
+fn upload_walk(xs: Str, fps: F64 = 1.0, animal: Str = "m1") {
   frames = xs.words().map(x => if x == "-" { "null" } else { "[{x},0]" }).join(",")
-  fields = `"group":"control","animal":"m1",` + "\"fps\":{fps},\"frames\":[{frames}]"
+  fields = `"group":"control",` + "\"animal\":\"{animal}\",\"fps\":{fps},\"frames\":[{frames}]"
   expect send("a", request(1, "upload", fields)).contains(`"stored":true`)
 }
 
-fn expect_totals(handle: Int, totals: Str) {
-  expect send_all("a", [measure(2, handle)])[0].contains(totals)
+fn expect_totals(handle: Int, totals: Str, animal_at: Int = 0) {
+  expect send_all("a", [measure(2, handle)])[animal_at].contains(totals)
 }
 
 test "a speed over a span sees through jitter" with scenarios {
@@ -475,7 +475,7 @@ test "a speed over a span sees through jitter" with scenarios {
 
 test "a span is the nearest number of steps, and at least one" with scenarios {
   with_server(() => {
-    upload_walk("0 0 0 0 3 6 9", fps: 2)
+    upload_walk("0 0 0 0 3 6 9", fps: 2.0)
     expect draw(create("a", "still", `"speed":2,"over":1.25`)) == "??#...?"
     expect draw(create("a", "still", `"speed":2,"over":1.249`)) == "?##...?"
     expect draw(create("a", "still", `"speed":2,"over":1.2496`)) == "??#...?"
@@ -617,6 +617,121 @@ test "a `max_break` that's not a time, or not on bouts, makes no handle" with sc
 
     expect error_of(send("a", request(1, "still", `"speed":1,"max_break":1`))) == "invalid"
     expect create("a", "bouts", `"of":1,"at_least":1,"max_break":10000000`) == 2
+  })
+}
+
+// ## After something happens
+
+fn create_probe() -> Int { create("a", "circle", `"center":[0,0],"radius":1`) }
+
+test "`after` takes in a stay, and the frames at most `lasting` later" with scenarios {
+  with_server(() => {
+    upload_walk("9 0 5 9 9 9 0 4")
+    expect draw(create_probe()) == ".#....#."
+    expect draw(create("a", "after", `"of":1,"lasting":2`)) == ".###..##"
+    expect_totals(
+      2,
+      `"seconds":5.000,"distance":31.000,"visits":2,"longest_visit":3.000,"first_visit_at":1.000`,
+    )
+    expect draw(create("a", "after", `"of":1,"lasting":1.999`)) == ".##...##"
+    expect draw(create("a", "after", `"of":1,"lasting":1.9996`)) == ".###..##"
+    expect draw(create("a", "after", `"of":1,"lasting":0`)) == ".#....#."
+    expect draw(create("a", "after", `"of":1,"lasting":10000000`)) == ".#######"
+  })
+}
+
+test "the stay itself can be left out" with scenarios {
+  with_server(() => {
+    upload_walk("9 0 5 9 9 9 0 4")
+    expect create_probe() == 1
+    expect create("a", "after", `"of":1,"lasting":2`) == 2
+    expect create("a", "not", `"of":1`) == 3
+    expect draw(create("a", "all", `"of":[2,3]`)) == "..##...#"
+    expect_totals(
+      4,
+      `"seconds":3.000,"distance":13.000,"visits":2,"longest_visit":2.000,"first_visit_at":2.000`,
+    )
+  })
+}
+
+test "each return starts the time afresh" with scenarios {
+  with_server(() => {
+    upload_walk("0 5 5 0 5 5 5")
+    expect create_probe() == 1
+    expect draw(create("a", "after", `"of":1,"lasting":1`)) == "##.##.."
+    expect_totals(2, `"visits":2,`)
+    expect draw(create("a", "after", `"of":1,"lasting":2`)) == "######."
+    expect_totals(3, `"visits":1,"longest_visit":6.000,`)
+  })
+}
+
+test "`lasting` follows each track's own rate" with scenarios {
+  with_server(() => {
+    upload_walk("0 5 5 5 5", fps: 30.0)
+    upload_walk("0 5 5 5 5", fps: 29.97, animal: "m2")
+    expect create_probe() == 1
+    expect create("a", "after", `"of":1,"lasting":0.1`) == 2
+    expect [draw(2), draw(2, animal_at: 1)] == ["####.", "###.."]
+    expect_totals(2, `"seconds":0.133,`)
+    expect_totals(2, `"seconds":0.100,`, animal_at: 1)
+    expect create("a", "after", `"of":1,"lasting":0.101`) == 3
+    expect [draw(3), draw(3, animal_at: 1)] == ["####.", "####."]
+  })
+}
+
+test "still after a touch" with scenarios {
+  with_server(() => {
+    upload_walk("9 0 5 5 5 5 5")
+    expect create_probe() == 1
+    expect create("a", "after", `"of":1,"lasting":3`) == 2
+    expect create("a", "still", `"speed":1`) == 3
+    expect draw(create("a", "all", `"of":[2,3]`)) == "...##.."
+    expect_totals(
+      4,
+      `"seconds":2.000,"distance":0.000,"visits":1,"longest_visit":2.000,"first_visit_at":3.000`,
+    )
+  })
+}
+
+test "after a window" with scenarios {
+  with_server(() => {
+    upload_walk("5 5 5 5 5 5")
+    expect create("a", "window", `"from":1,"to":2`) == 1
+    expect draw(create("a", "after", `"of":1,"lasting":2`)) == ".###.."
+  })
+}
+
+test "a lost frame ends the longest visit to an `after` just if it has a speed in it"
+    with scenarios {
+  with_server(() => {
+    upload_walk("0 0 0 - 7 7 7")
+    expect create_probe() == 1
+    expect draw(create("a", "after", `"of":1,"lasting":9`)) == "###?###"
+    expect_totals(2, `"seconds":6.000,"distance":0.000,"visits":1,"longest_visit":6.000,`)
+
+    expect create("a", "still", `"speed":1`) == 3
+    expect create("a", "bouts", `"of":3,"at_least":2,"max_break":2`) == 4
+    for fields in [`"of":3,"lasting":9`, `"of":4,"lasting":0`] {
+      handle = create("a", "after", fields)
+      expect draw(handle) == "?##?###"
+      expect_totals(handle, `"seconds":5.000,"distance":0.000,"visits":1,"longest_visit":3.000,`)
+    }
+  })
+}
+
+test "an `after` needs a handle and a time, and has no wall" with scenarios {
+  with_server(() => {
+    expect create_probe() == 1
+    for time in invalid_times {
+      expect error_of(send("a", request(1, "after", `"of":1,"lasting":` + time))) == "invalid"
+    }
+
+    expect error_of(send("a", request(1, "after", `"of":1`))) == "invalid"
+    expect error_of(send("a", request(1, "after", `"lasting":1`))) == "invalid"
+    expect error_of(send("a", request(1, "after", `"of":9,"lasting":1`))) == "no_such_handle"
+    expect create("a", "after", `"of":1,"lasting":1`) == 2
+    expect error_of(send("a", request(1, "near_wall", `"of":2,"within":1`))) == "not_a_zone"
+    expect create("a", "not", `"of":2`) == 3
   })
 }
 

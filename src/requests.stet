@@ -25,6 +25,7 @@ pub data NearWall { of: Handle, within: Magnitude }
 pub data Window { from: Seconds, to: Seconds }
 pub data SpeedLimit { speed: Magnitude, over: Seconds = 0.0 }
 pub data Bouts { of: Handle, at_least: Seconds, max_break: Seconds = 0.0 }
+pub data After { of: Handle, lasting: Seconds }
 pub data OfOne { of: Handle }
 pub data OfSeveral { of: List<Handle> where it.size >= 1 }
 pub data Release { handle: Handle }
@@ -46,6 +47,7 @@ pub type Call =
   | still(SpeedLimit)
   | moving(SpeedLimit)
   | bouts(Bouts)
+  | after(After)
   | opposite(OfOne)
   | all(OfSeveral)
   | any(OfSeveral)

@@ -82,6 +82,7 @@ pub fn Session.answer(edit self, id: Int, call: Call) -> Text? fails Refusal {
       part = @handles.get(bouts.of)
       @create(id, part.bouts(units.time(bouts.at_least), units.time(bouts.max_break)))
     }
+    :after(after) => @create(id, @handles.get(after.of).after(units.time(after.lasting)))
     :opposite(part) => @create(id, @handles.get(part.of).opposite())
     :all(parts) => @create(id, @combine(parts.of, (a, b) => a.both(b)))
     :any(parts) => @create(id, @combine(parts.of, (a, b) => a.either(b)))
