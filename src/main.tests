@@ -800,6 +800,10 @@ fn ask(question: Question, rate: Rate) -> Int {
       fields = "\"of\":{of},\"at_least\":{decimal(at_least.milliseconds(rate))}"
       create_from([of], "bouts", fields + optional_time("max_break", max_break, rate))
     }
+    :after(part, lasting) => {
+      of = ask(part, rate)
+      create_from([of], "after", "\"of\":{of},\"lasting\":{decimal(lasting.milliseconds(rate))}")
+    }
     :both(a, b) | :either(a, b) => {
       of = [ask(a, rate), ask(b, rate)]
       create_from(

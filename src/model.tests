@@ -56,6 +56,7 @@ pub type Question =
   | window(from: Time, length: Time)
   | still(Speed, over: Time?)
   | bouts(Question, at_least: Time, max_break: Time?)
+  | after(Question, lasting: Time)
   | opposite(Question)
   | both(Question, Question)
   | either(Question, Question)
@@ -90,6 +91,7 @@ fn Question.build(self, rate: Rate) -> Condition {
     :still(speed, over) => condition.still(speed.micrometers(rate), or_zero(over, rate))
     :bouts(part, at_least, max_break) =>
       part.build(rate).bouts(at_least.milliseconds(rate), or_zero(max_break, rate))
+    :after(part, time) => part.build(rate).after(time.milliseconds(rate))
     :opposite(part) => part.build(rate).opposite()
     :both(a, b) => a.build(rate).both(b.build(rate))
     :either(a, b) => a.build(rate).either(b.build(rate))
@@ -180,7 +182,7 @@ pub fn Recording.milliseconds(self, frames: Int) -> F64 {
 // The question's times and speeds are put at the thresholds of `rate`.
 pub fn Question.answers(self, rate: Rate, recording: Recording) -> List<Bool?> {
   parts: List<List<Bool?>> = match self {
-    :bouts(part, _, _) | :opposite(part) => [part.answers(rate, recording)]
+    :bouts(part, _, _) | :after(part, _) | :opposite(part) => [part.answers(rate, recording)]
     :both(a, b) | :either(a, b) => [a.answers(rate, recording), b.answers(rate, recording)]
     :in_zone(_) | :near_wall(_, _) | :window(_, _) | :still(_, _) => []
   }
@@ -201,6 +203,14 @@ fn Question.answer(self, rate: Rate, recording: Recording, parts: [List<Bool?>],
     }
     :still(limit, over) =>
       (try recording.speed(at, or_zero(over, rate))) < F64(limit.micrometers(rate))
+    :after(_, time) => {
+      limit = F64(time.milliseconds(rate))
+      recent = List
+        .filled_by(at + 1, apart => apart)
+        .filter(apart => recording.milliseconds(apart) <= limit)
+        .map(apart => parts[0][at - apart])
+      if recent.has(true) { true } else if recent.has(none) { none } else { false }
+    }
     :opposite(_) => not (try parts[0][at])
     :both(_, _) => if noes > 0 { false } else if yeses == 2 { true } else { none }
     :either(_, _) => if yeses > 0 { true } else if noes == 2 { false } else { none }
@@ -216,7 +226,7 @@ fn Question.answer(self, rate: Rate, recording: Recording, parts: [List<Bool?>],
 }
 
 fn Question.asks_speed(self) -> Bool {
-  if self is :bouts(part, _, _) | :opposite(part) { return part.asks_speed() }
+  if self is :bouts(part, _, _) | :after(part, _) | :opposite(part) { return part.asks_speed() }
   if self is :both(a, b) | :either(a, b) { return a.asks_speed() or b.asks_speed() }
   self is :still(_, _)
 }
@@ -306,10 +316,20 @@ test "freezing agrees with the model on every short track of rests, steps and lo
   slow = Speed { step: Spot { x: 0, y: 0 }, is_above: true }
   still = Question.still(slow, over: lasting(each(1, 2, 3)))
   freezing = Question.bouts(still, at_least: lasting(each(0, 3)), max_break: lasting(each(0..=3)))
+  expect_agreement_on_short_tracks(freezing)
+}
+
+test "`after` agrees with the model on every short track of touches, rests and lost frames" {
+  probe = Question.in_zone(:circle(Spot { x: 0, y: 0 }, 1))
+  still = Question.still(Speed { step: Spot { x: 0, y: 0 }, is_above: true }, none)
+  expect_agreement_on_short_tracks(:after(each(probe, still), lasting(each(0, 1, 2, 6))))
+}
+
+fn expect_agreement_on_short_tracks(question: Question) {
   choices: List<Spot?> = [none, Spot { x: 0, y: 0 }, Spot { x: 1, y: 0 }]
   for number in 0..3.pow(7) {
     positions = List.filled_by(7, at => choices[number / 3.pow(at) % 3])
-    expect_agreement(freezing, Recording { rate: :one, positions })
+    expect_agreement(question, Recording { rate: :one, positions })
   }
 }
 
@@ -381,5 +401,19 @@ test "allowing longer breaks never takes a frame out of a bout" (
     for at, verdict in judged[longer - 1] {
       expect verdict != :inside or judged[longer][at] == :inside
     }
+  }
+}
+
+test "`after` keeps the inside frames of its part, and of any shorter `lasting`" (
+  question: Question,
+  recording: Recording,
+) {
+  part = question.build(recording.rate)
+  var before = part.judge(recording.track())
+  for halves in 0..16 {
+    time = Time { halves, is_above: true }.milliseconds(recording.rate)
+    longer = part.after(time).judge(recording.track())
+    for at, verdict in before { expect verdict != :inside or longer[at] == :inside }
+    before = longer
   }
 }
