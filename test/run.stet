@@ -26,14 +26,18 @@ fn expect_long_totals(edit client: Client, handle: Int, condition: Str, totals: 
   client.expect_reply(`"done"`)
 }
 
-// These would take hours if the work for each frame grew with its span, or with `max_break`.
-fn try_the_longest_spans_and_breaks(port: net.Port) {
+// These would take hours if the work for each frame grew with its span, `max_break` or `lasting`.
+fn try_the_longest_times(port: net.Port) {
   cases = [
     (`"call":"still","speed":1,"over":200000`, `"inside":3750000,"outside":0,`),
     (`"call":"bouts","of":1,"at_least":2,"max_break":10000000`, `"longest_visit":150000.000,`),
     (`"call":"moving","speed":1,"over":10000000`, `"unknown":10000000,`),
     // The highest speed times these 9,999,996 steps doesn't fit in an Int.
     (`"call":"still","speed":1000000,"over":399999.84`, `"inside":2,"outside":0,`),
+    // Only frames 4,999,998 and 5,000,001 are inside that one.
+    (`"call":"after","of":4,"lasting":10000000`, `"inside":3750001,"outside":0,`),
+    (`"call":"window","from":0,"to":1`, `"inside":19,`),
+    (`"call":"after","of":6,"lasting":200000`, `"inside":3750019,"outside":0,`),
   ]
   var client = Client.new(port)
   for at, (condition, totals) in cases {
@@ -71,7 +75,7 @@ fn fill_the_memory(port: net.Port) {
 fn main() {
   with_server("500M", port => {
     measure_the_longest_track(port)
-    try_the_longest_spans_and_breaks(port)
+    try_the_longest_times(port)
     serve_many_clients(port)
     fill_the_memory(port)
   })
