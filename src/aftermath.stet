@@ -1,15 +1,26 @@
 // An aftermath: the frames at which a condition holds, and those that follow soon after.
 import ./geometry { Point }
-import ./verdict { Verdict }
+import ./track { has_lost_frames }
+import ./verdict { Verdict, is_vaguer }
 
 // Puts a tracked frame inside if it was, or if one of the `reach` frames before it was. Failing
 // that, it's unknown if one of those is, since the condition may have held there unseen.
 pub fn prolong(edit verdicts: [Verdict], frames: [Point?], reach: Size) {
   require verdicts.size == frames.size
+  claim every at in 0..verdicts.size {
+    verdicts[at] == aftermath_verdict(old verdicts, frames, at, reach)
+  }
 
   // Each is the first frame that's out of reach of the latest such verdict.
   var inside_until = 0, unknown_until = 0
   for at, frame in frames {
+    invariant is_end_of_reach(inside_until, :inside, old verdicts, at, reach)
+    invariant is_end_of_reach(unknown_until, :unknown, old verdicts, at, reach)
+    invariant every later in at..verdicts.size { verdicts[later] == (old verdicts)[later] }
+    invariant every earlier in 0..at {
+      verdicts[earlier] == aftermath_verdict(old verdicts, frames, earlier, reach)
+    }
+
     if verdicts[at] == :inside { inside_until = at + reach + 1 }
     if verdicts[at] == :unknown { unknown_until = at + reach + 1 }
     verdicts[at] = if frame is none {
@@ -22,6 +33,22 @@ pub fn prolong(edit verdicts: [Verdict], frames: [Point?], reach: Size) {
       :outside
     }
   }
+}
+
+// `until` is just out of reach of the last such verdict before `end`, or is 0 if there's none.
+spec fn is_end_of_reach(
+  until: Int,
+  verdict: Verdict,
+  verdicts: [Verdict],
+  end: Int,
+  reach: Int,
+) -> Bool {
+  last = until - reach - 1
+  end <= verdicts.size
+    and (until == 0 or (0 <= last < end and verdicts[last] == verdict))
+    and every at in 0..end {
+      if verdicts[at] == verdict { at <= last }
+    }
 }
 
 // ## What an aftermath is
@@ -44,4 +71,21 @@ spec fn is_recent(verdict: Verdict, verdicts: [Verdict], at: Int, reach: Int) ->
   require 0 <= at < verdicts.size
 
   any earlier in 0..=at { verdicts[earlier] == verdict and at - earlier <= reach }
+}
+
+// ## What follows from that
+
+// Knowing less about some frames can't begin an aftermath, or rule one out.
+pub proof fn aftermath_gets_vaguer(
+  damaged: [Point?],
+  whole: [Point?],
+  vague: [Verdict],
+  clear: [Verdict],
+  at: Int,
+  reach: Int,
+) {
+  require has_lost_frames(damaged, whole), is_vaguer(vague, clear)
+  require 0 <= at < clear.size, clear.size == whole.size
+  claim aftermath_verdict(vague, damaged, at, reach) == :unknown
+    or aftermath_verdict(vague, damaged, at, reach) == aftermath_verdict(clear, whole, at, reach)
 }

@@ -296,6 +296,41 @@ pub proof fn Condition.shows_its_bouts(self, track: Track) {
   }
 }
 
+// ## Aftermaths
+
+// A frame that's inside a condition is inside its `after`, and raising `lasting` keeps it there.
+pub proof fn Condition.after_keeps_inside_frames(
+  self,
+  track: Track,
+  shorter: Milliseconds,
+  longer: Milliseconds,
+) {
+  require shorter <= longer, @size < max_size
+  claim every at in 0..track.frames.size {
+    brief = Condition { rule: Frozen.of(:after(self, shorter)), size: @size + 1 }
+    if @verdicts(track)[at] == :inside { brief.verdicts(track)[at] == :inside }
+  }
+
+  claim every at in 0..track.frames.size {
+    brief = Condition { rule: Frozen.of(:after(self, shorter)), size: @size + 1 }
+    long = Condition { rule: Frozen.of(:after(self, longer)), size: @size + 1 }
+    if brief.verdicts(track)[at] == :inside { long.verdicts(track)[at] == :inside }
+  }
+}
+
+// No time is counted unless the mouse was seen inside the condition at most `lasting` before, and
+// none is missed if it was. This goes by the frames' times, and not by a count of frames.
+pub proof fn Condition.after_is_timely(self, track: Track, lasting: Milliseconds) {
+  require @size < max_size
+  claim every at in 0..track.frames.size {
+    after = Condition { rule: Frozen.of(:after(self, lasting)), size: @size + 1 }
+    (after.verdicts(track)[at] == :inside)
+      == (track.frames[at] is not none and any seen in 0..=at {
+        @verdicts(track)[seen] == :inside and (at - seen) * 1_000_000 <= lasting * track.rate
+      })
+  }
+}
+
 // ## Lost tracking
 
 // Losing frames can make a verdict unknown, but never makes it inside or outside.
@@ -320,7 +355,22 @@ pub proof fn Condition.gets_vaguer(self, damaged: Track, whole: Track) {
         )
       }
     }
-    :after(part, _) | :opposite(part) => part.gets_vaguer(damaged, whole)
+    :after(part, lasting) => {
+      part.gets_vaguer(damaged, whole)
+      prove every at in 0..whole.frames.size {
+        @verdicts(damaged)[at] == :unknown or @verdicts(damaged)[at] == @verdicts(whole)[at]
+      } by {
+        aftermath.aftermath_gets_vaguer(
+          damaged.frames,
+          whole.frames,
+          part.verdicts(damaged),
+          part.verdicts(whole),
+          at,
+          frames_within(lasting, whole.rate),
+        )
+      }
+    }
+    :opposite(part) => part.gets_vaguer(damaged, whole)
     :both(a, b) | :either(a, b) => {
       a.gets_vaguer(damaged, whole)
       b.gets_vaguer(damaged, whole)
