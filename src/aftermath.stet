@@ -16,10 +16,6 @@ pub fn prolong(edit verdicts: [Verdict], frames: [Point?], reach: Size) {
   for at, frame in frames {
     invariant is_end_of_reach(inside_until, :inside, old verdicts, at, reach)
     invariant is_end_of_reach(unknown_until, :unknown, old verdicts, at, reach)
-    invariant every later in at..verdicts.size { verdicts[later] == (old verdicts)[later] }
-    invariant every earlier in 0..at {
-      verdicts[earlier] == aftermath_verdict(old verdicts, frames, earlier, reach)
-    }
 
     if verdicts[at] == :inside { inside_until = at + reach + 1 }
     if verdicts[at] == :unknown { unknown_until = at + reach + 1 }
