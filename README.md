@@ -48,6 +48,23 @@ In each result, `seconds` is the time frozen, and `longest_visit` is the most of
 - `distance` adds up the recorded steps, jitter included. Positions are never smoothed or filled in.
 - For freezing in a zone or a window, combine that with `still` first, and make `bouts` of the result. If you combine the bouts instead, each lost frame ends `longest_visit`.
 
+## Freezing after each touch of a probe
+
+`after` gives one handle for the seconds after something happens, whenever each animal does it. On a new connection, this scores freezing in the 5 s after each touch of a probe, and leaves the touch itself out:
+
+    {"id":1,"call":"circle","center":[450,0],"radius":15}
+    {"id":2,"call":"after","of":1,"lasting":5}
+    {"id":3,"call":"not","of":1}
+    {"id":4,"call":"still","speed":20,"over":0.2}
+    {"id":5,"call":"all","of":[2,3,4]}
+    {"id":6,"call":"bouts","of":5,"at_least":2,"max_break":0.3}
+    {"id":7,"call":"measure","of":6,"group":"control"}
+
+Each result's `seconds` is the time frozen after all of that animal's touches. Bear in mind that:
+
+- The 5 s run from the last frame of a touch, and a bout needs its 2 s within them. To count the start of a bout that goes on past them, make `bouts` of handle 4, and combine that with 2 and 3.
+- **A lost frame may have hidden a touch,** so the 5 s after it are unknown for handle 2, unless a touch that was seen puts them inside. That takes nothing from `seconds`. But with frequent dropouts few frames are outside, so handle 2's `visits` run together and its `not` is seldom inside. Count touches by the `visits` of the probe itself.
+
 ## The protocol
 
 Each request and each reply is a line of JSON. A request has a whole-number `id` of your choosing, a `call` and that call's fields. It ends with one reply that has its `id` and either `done`, or an `error` and a `message`. The error is `invalid` for a missing, unknown or out-of-range field, and src/refusal.stet lists the others. If you close your sending side while a measurement runs, a reply may begin with spaces: the server sends one for each second of waiting, to see that you're still there.
@@ -79,16 +96,19 @@ A handle stands for a condition, and can be used with any track. Each call below
 | `still` | `speed`, and optionally `over` | the mouse's speed is less than that, in mm/s |
 | `moving` | the same | its speed is that or more |
 | `bouts` | `of`, `at_least`, and optionally `max_break` | it's in a run of inside frames that lasts at least that long, with any short breaks included |
+| `after` | `of`, `lasting` | the mouse was inside that handle at this frame, or at one at most that long before |
 | `not` | `of` | it's outside that handle |
 | `all`, `any` | `of` (a list) | it's inside all of those handles, or any of them |
 
 At each frame, a condition is **inside**, **outside** or **unknown**. A lost frame is always unknown. Where a tracked frame is unknown for one part of an `all` or an `any`, another part may settle it.
 
-`at_least`, `over` and `max_break` go from 0 to 10 million seconds. The last two are 0 if they're left out.
+`at_least`, `lasting`, `over` and `max_break` go from 0 to 10 million seconds. The last two are 0 if they're left out.
 
 **A speed** is taken over a span of k steps, where k is `over` times the track's `fps`, rounded to the nearest whole number, halves up, and at least 1. For frame n, it's the straight distance from frame n − ⌈k/2⌉ to frame n + ⌊k/2⌋, divided by k / `fps`. It's unknown if either of those is lost or beyond the track. So without `over`, it's the step from the frame before, and is unknown at the first frame and just after a gap.
 
 **A bout** is a run of frames inside `of` that lasts at least `at_least`. Neighboring runs are first joined across each break that lasts at most `max_break`, where n frames last n / `fps`. Frames before the first run or after the last are no break. A bout is *sure* if it's found with every frame that's unknown for `of` taken as outside, and *possible* if it's found with them all taken as inside. A tracked frame is inside if it lies in a sure bout, whatever `of` says of it. It's outside if it lies in no possible bout and isn't unknown for `of`. Otherwise it's unknown.
+
+**`after`** looks at a tracked frame and those at most `lasting` before it, where frames that are n apart are n / `fps` apart, and nothing happened before frame 0. The frame is inside if any of them is inside `of`, outside if all of them are outside it, and otherwise unknown. So the stay in `of` is included, each return starts the time afresh, and the time runs on while tracking is lost.
 
 ### Measurements
 
@@ -104,7 +124,7 @@ Measurements run concurrently, so their replies may be interleaved, and you can 
 - `seconds` is the time inside.
 - `distance` adds up the steps that lead from a tracked frame to the next frame, where that's inside.
 - `visits` counts the stays inside. Only an outside frame ends one.
-- `longest_visit` is the most time inside during one visit. If the condition has a `still` or a `moving` in it, it's the longest unbroken run of inside frames instead, since the mouse may have moved while it was lost. But if such a handle is itself a `bouts`, it's the most time inside during one sure bout, where a lost frame neither ends the bout nor adds time. An `all` or an `any` of just one handle counts as that handle.
+- `longest_visit` is the most time inside during one visit. If the condition has a `still` or a `moving` in it, it's the longest unbroken run of inside frames instead, since the mouse may have moved while it was lost. But if such a handle is itself a `bouts`, it's the most time inside during one sure bout, where a lost frame neither ends the bout nor adds time. An `all` or an `any` with a list of one counts as that handle.
 - `first_visit_at` is when the first visit began, or `null`.
 
 ### Limits
@@ -117,7 +137,7 @@ Measurements run concurrently, so their replies may be interleaved, and you can 
 | A connection | 10,000 handles, and 256 measurements in progress |
 | A condition | 1,000 parts, counting each use of a handle, each join and each corner of a zone |
 
-`over` and `max_break` add no parts, and a measurement's time doesn't grow with their size. On the longest track, a condition like the example's takes under a second, and the most complex, such as `bouts` nested 999 deep, takes about a minute. Large measurements queue for the cores. Addresses take turns, but tools at one address share a queue, so several of those can hold up its other large ones for a minute or more.
+An `after` adds one part to those of its `of`. `over`, `max_break` and `lasting` add none, and a measurement's time doesn't grow with their size. On the longest track, a condition like the example's takes under a second, and the most complex, such as `bouts` nested 999 deep, takes about a minute. Large measurements queue for the cores. Addresses take turns, but tools at one address share a queue, so several of those can hold up its other large ones for a minute or more.
 
 ## What's proved, and what's tested
 
@@ -125,9 +145,10 @@ The proofs begin at a request that has been parsed, and end at the values in a r
 
 **Verdicts**
 
-- Every frame of every track gets exactly the verdict that the section on handles gives it, however conditions are combined. That includes bouts with breaks, and times, spans and speeds at any frame rate, where a speed is taken from a distance that's rounded to 0.001 mm.
+- Every frame of every track gets exactly the verdict that the section on handles gives it, however conditions are combined. That includes bouts with breaks, `after`, and times, spans and speeds at any frame rate, where a speed is taken from a distance that's rounded to 0.001 mm.
 - A lost frame is unknown for every condition. `still` is unknown exactly there, and where an end of its span is lost or beyond the track.
 - A frame that's inside a `bouts` is inside its `of`, or lies between two such frames with at most `max_break` between them. Raising `max_break` never takes a frame out of that handle's inside frames.
+- A frame is inside an `after` just if it's tracked, and it or a frame at most `lasting` earlier is inside its `of`. So a frame that's inside `of` is inside its `after`, and raising `lasting` never takes a frame out of that handle's inside frames.
 - A circle or a rectangle contains just the points within it. A polygon contains its outline, and the points from which a ray crosses that an odd number of times. A point is near a wall just if some spot on the outline is that close.
 - That each call builds the condition that it names, from its own fields, is only tested.
 
@@ -136,7 +157,7 @@ The proofs begin at a request that has been parsed, and end at the values in a r
 - The counts of frames inside, outside and unknown match the verdicts, and add up to the track's length.
 - Distance is exactly the sum of the steps between neighboring tracked frames that end inside, so a gap adds nothing.
 - The number of visits, the longest and the first are exact. For `bouts` with a speed in it, the longest is the most time inside during one sure bout. A result carries these totals unchanged, with its times to the nearest millisecond.
-- Whatever `over` and `max_break` are, losing any of a track's frames can only turn verdicts into unknown. It never adds time inside, distance or visits. It never lengthens `longest_visit` if the condition has a speed in it, though it can join two visits to a place into a longer one. Telling whether a condition has a speed in it is only tested.
+- Whatever `over`, `max_break` and `lasting` are, losing any of a track's frames can only turn verdicts into unknown. It never adds time inside, distance or visits. It never lengthens `longest_visit` if the condition has a speed in it, though it can join two visits to a place into a longer one. Telling whether a condition has a speed in it is only tested.
 - A track's pages of spans go from its first frame to its last with no gap or overlap, and come from the same verdicts as its totals.
 
 **Handles and measurements**
@@ -154,4 +175,4 @@ The proofs begin at a request that has been parsed, and end at the values in a r
 
 **Checked as the server runs:** the ranges of a request's fields, the room in memory, and any arithmetic that the compiler couldn't show to be safe.
 
-**Only tested,** besides the above, are reading and writing JSON, most refusals, how long measurements take, and how connections end. A slow model, with its own geometry, is compared with the code on generated tracks in the plane, with polygons and at rates such as 29.97, and for freezing, on every track of seven frames between two spots. The real server runs on a simulated network, where what `measure` and `spans` send is compared with that model too. Freezing on a jittery ten-minute track, cancels, racing uploads, slow readers and a release in the middle of a stream are tested there. Scripts try the built server with the longest track, the largest `over` and `max_break`, many clients, tools that compete for too little memory, and tools that leave in the middle of a measurement.
+**Only tested,** besides the above, are reading and writing JSON, most refusals, how long measurements take, and how connections end. A slow model, with its own geometry, is compared with the code on generated tracks in the plane, with polygons and at rates such as 29.97, and for freezing and `after`, on every track of seven frames between two spots. The real server runs on a simulated network, where what `measure` and `spans` send is compared with that model too. Both ways of scoring freezing on a jittery ten-minute track, cancels, racing uploads, slow readers and a release in the middle of a stream are tested there. Scripts try the built server with the longest track, the largest `over`, `max_break` and `lasting`, many clients, tools that compete for too little memory, and tools that leave in the middle of a measurement.

@@ -719,6 +719,26 @@ test "a lost frame ends the longest visit to an `after` just if it has a speed i
   })
 }
 
+test "README's probe example finds just the freezing that follows the touch" with scenarios {
+  with_server(() => {
+    track = `"group":"control","animal":"m1","fps":30,` + "\"frames\":[{jittery_frames()}]"
+    expect send("a", request(1, "upload", track)).contains(`"stored":true`)
+    expect create("a", "circle", `"center":[450,0],"radius":15`) == 1
+    expect create("a", "after", `"of":1,"lasting":5`) == 2
+    expect create("a", "not", `"of":1`) == 3
+    expect create("a", "still", `"speed":20,"over":0.2`) == 4
+    expect create("a", "all", `"of":[2,3,4]`) == 5
+    drawing = draw(create("a", "bouts", `"of":5,"at_least":2,"max_break":0.3`))
+
+    // The touch ends at about frame 154, and the walk at 179. Frame 181 is the first whose span has
+    // just one 3 mm step in it, which makes 15 mm/s.
+    touch_end = draw(1).find_last('#') else panic("the mouse walks past the probe")
+    expect drawing.find('#') == 181
+    expect drawing.find_last('#') == touch_end + 150
+    expect_totals(6, `"visits":1,`)
+  })
+}
+
 test "an `after` needs a handle and a time, and has no wall" with scenarios {
   with_server(() => {
     expect create_probe() == 1
