@@ -141,23 +141,25 @@ An `after` adds one part to those of its `of`. `over`, `max_break` and `lasting`
 
 ## What's proved, and what's tested
 
-The proofs begin at a request that has been parsed, and end at the values in a reply. They cover calls that return, so they don't rule out a panic, except in testing a point against a zone.
+The proofs begin at a request that has been parsed, and end at the values in a reply. They don't rule out a panic, except in testing a point against a zone. That a valid request is carried out at all, and isn't refused or ignored, is only tested.
 
 **Verdicts**
 
-- Every frame of every track gets exactly the verdict that the section on handles gives it, however conditions are combined. That includes bouts with breaks, `after`, and times, spans and speeds at any frame rate, where a speed is taken from a distance that's rounded to 0.001 mm.
+- Every frame of every track gets exactly the verdict that the section on handles gives it, however conditions are combined. That includes bouts with breaks, `after`, and times, spans and speeds at any frame rate, where a speed is taken from a distance that's rounded to 0.001 mm. Turning a bout's `at_least` into a number of frames is only tested.
 - A lost frame is unknown for every condition. `still` is unknown exactly there, and where an end of its span is lost or beyond the track.
 - A frame that's inside a `bouts` is inside its `of`, or lies between two such frames with at most `max_break` between them. Raising `max_break` never takes a frame out of that handle's inside frames.
 - A frame is inside an `after` just if it's tracked, and it or a frame at most `lasting` earlier is inside its `of`. So a frame that's inside `of` is inside its `after`, and raising `lasting` never takes a frame out of that handle's inside frames.
 - A circle or a rectangle contains just the points within it. A polygon contains its outline, and the points from which a ray crosses that an odd number of times. A point is near a wall just if some spot on the outline is that close.
-- That each call builds the condition that it names, from its own fields, is only tested.
+- That each call builds the condition that it names, from its own fields, and replies with that condition's handle, is only tested.
 
 **Totals and spans**
 
 - The counts of frames inside, outside and unknown match the verdicts, and add up to the track's length.
 - Distance is exactly the sum of the steps between neighboring tracked frames that end inside, so a gap adds nothing.
-- The number of visits, the longest and the first are exact. For `bouts` with a speed in it, the longest is the most time inside during one sure bout. A result carries these totals unchanged, with its times to the nearest millisecond.
-- Whatever `over`, `max_break` and `lasting` are, losing any of a track's frames can only turn verdicts into unknown. It never adds time inside, distance or visits. It never lengthens `longest_visit` if the condition has a speed in it, though it can join two visits to a place into a longer one. Telling whether a condition has a speed in it is only tested.
+- The number of visits and the start of the first are exact.
+- `longest_visit` is exact under each of its three rules: for a visit, for an unbroken run and for a sure bout. Two things are only tested: telling whether a condition has a speed in it, and that a lost frame doesn't end the longest visit if it has none.
+- A result carries these totals unchanged, with its times to the nearest millisecond.
+- Whatever `over`, `max_break` and `lasting` are, losing any of a track's frames can only turn verdicts into unknown. It never adds time inside, distance or visits. It never lengthens `longest_visit` if the condition has a speed in it, though it can join two visits to a place into a longer one.
 - A track's pages of spans go from its first frame to its last with no gap or overlap, and come from the same verdicts as its totals.
 
 **Handles and measurements**
@@ -169,7 +171,8 @@ The proofs begin at a request that has been parsed, and end at the values in a r
 
 **Tracks**
 
-- An upload takes a piece only if it's the next of that track, and only a complete upload is stored. The stored track has the names, the rate and the frames that were sent, rounded to three decimal places.
+- A piece continues an upload only if it has the same names and rate, and starts where the last piece ended. That doesn't tell two recordings of one animal apart, so if a first piece is refused, don't send the rest.
+- Only a complete upload is stored. The stored track has the names, the rate and the frames of the pieces that were taken, rounded to three decimal places.
 - A group holds each animal once, in order of name. A track is added just if its name is free and there's room, and adding or removing one leaves every other as it was. Only `remove` removes one.
 - These are proved of one request at a time. That tools which race each see a whole change is only tested, and so are the replies to `groups` and `tracks`.
 
