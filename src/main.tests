@@ -755,6 +755,40 @@ test "an `after` needs a handle and a time, and has no wall" with scenarios {
   })
 }
 
+// ## README's recipes
+
+const readme: [u8] = embed "../README.md"
+
+// The requests that README.md shows under a heading.
+fn recipe(heading: Str) -> List<Text> {
+  section = readme.utf8_lossy().cut_text("\n## {heading}\n").1 else panic("README has no {heading}")
+  shown = section.cut_text("\n## ").0.lines().filter(line => line.starts_with(`    {"id"`))
+  shown.map(line => Text(line.trim()))
+}
+
+// Sends a recipe's requests on a connection that has no handles, and returns the handle that the
+// last of them measures.
+fn follow(lines: [Text]) -> Int {
+  for reply in send_all("a", lines) { expect error_of(reply) is none }
+  json.parse(lines[lines.size - 1]).at("of").int()
+}
+
+// 4 s of rest, in which `count` frames are lost from frame 60 on.
+fn rest_with_dropout(count: Size) -> Text {
+  "0 ".repeat(60) + "- ".repeat(count) + "0 ".repeat(60 - count)
+}
+
+test "freezing survives a dropout of 0.3 s, and no longer one" with scenarios {
+  with_server(() => {
+    (lost, seconds, visits) = each((4, "3.667", 1), (9, "3.500", 1), (10, "0.000", 0))
+    upload_walk(rest_with_dropout(lost), fps: 30.0)
+    expect_totals(
+      follow(recipe("Scoring freezing")),
+      "\"seconds\":{seconds},\"distance\":0.000,\"visits\":{visits},",
+    )
+  })
+}
+
 // ## What a client reads, against the slow model
 
 // Writes a number of thousandths with three decimal places.
