@@ -789,6 +789,34 @@ test "freezing survives a dropout of 0.3 s, and no longer one" with scenarios {
   })
 }
 
+// At 30 frames a second, it lasts up to 0.3 s, and follows more than 0.2 s of tracking.
+data Dropout { tracked: Int where 7 <= it <= 60, lost: Int where 1 <= it <= 9 }
+
+type Dropouts = List<Dropout> where it.size <= 8
+
+test "by each recipe, short dropouts within a freeze cost only their own frames" (
+  dropouts: Dropouts,
+) with scenarios {
+  // The mouse touches the probe, and freezes beside it.
+  var damaged = "435 "
+  for dropout in dropouts {
+    damaged.add("434 ".repeat(dropout.tracked) + "- ".repeat(dropout.lost))
+  }
+
+  damaged.add("434 ".repeat(70))
+
+  with_server(() => {
+    upload_walk(damaged, fps: 30.0)
+    upload_walk(damaged.replace("-", "434"), fps: 30.0, animal: "m2")
+    freezing = follow(recipe(each("Scoring freezing", "Freezing after each touch of a probe")))
+    (scored, whole) = (draw(freezing), draw(freezing, animal_at: 1))
+    expect whole.count("#") >= 60
+    for at, x in damaged.words().list() {
+      expect (scored[at] == '#') == (whole[at] == '#' and x != "-")
+    }
+  })
+}
+
 // ## What a client reads, against the slow model
 
 // Writes a number of thousandths with three decimal places.
