@@ -15,6 +15,7 @@
 9. Positions are never smoothed or filled in.
 10. A frame that's inside `of` is inside its `after`.
 11. Raising `lasting` never takes a frame out of that `after` handle's inside frames.
+12. By README.md's recipes, a dropout of up to 0.3 s at 30 frames a second, with stillness seen on both sides of it, costs only its own frames.
 
 ## Other rules
 - To replace a track, remove it first. A name that's taken is refused when the upload's last piece arrives, and that upload is dropped.

@@ -37,14 +37,15 @@ They are:
 A tracker's jitter looks like movement from one frame to the next, and each lost frame cuts a bout in two. So take the speed `over` a short span, and let a bout survive breaks of up to `max_break`. On a new connection, this finds bouts of at least 2 s under 20 mm/s:
 
     {"id":1,"call":"still","speed":20,"over":0.2}
-    {"id":2,"call":"bouts","of":1,"at_least":2,"max_break":0.3}
+    {"id":2,"call":"bouts","of":1,"at_least":2,"max_break":0.5}
     {"id":3,"call":"measure","of":2,"group":"control"}
 
-In each result, `seconds` is the time frozen, and `longest_visit` is the most of it in one bout. These values suit a simulated track at 30 frames a second, with 0.3 mm of jitter and 5% of its frames lost. Check yours against a recording that was scored by hand, and bear in mind that:
+In each result, `seconds` is the time frozen, and `longest_visit` is the most of it in one bout. These values suit a simulated track at 30 frames a second, with 0.3 mm of jitter and dropouts of up to 0.3 s. Check yours against a recording that was scored by hand, and bear in mind that:
 
 - Only the two ends of a span are compared, so **a mouse that goes out and back within a span can count as still.** A span also blurs the ends of a bout by up to half its length.
-- A break counts as frozen, even if the mouse really moved in it.
-- A lost frame adds no time, even in a bout. With 5% of frames lost, `seconds` is about 5% short.
+- **Make `max_break` at least `over` plus your longest dropout,** since a dropout also hides the speed on each side of it. Here that's 0.2 + 0.3 s, so a bout survives 9 lost frames in a row, and not 10. Take `over` as the whole number of frames that it's rounded to, which is at least one, and round the sum up to 0.001 s. Dropouts with no more than `over` of tracking between them may act as one, from the start of the first to the end of the last.
+- **A larger `max_break` counts more movement as freezing.** A break counts as frozen even if the mouse really moved in it, and it joins rests that are too short by themselves. So a mouse that darts between short rests can score one long freeze. Choose the smallest that covers your dropouts.
+- A lost frame adds no time, even in a bout. With stillness seen on both sides of it, a dropout within the limit costs just its own frames. At either end of a bout it costs up to `over` more. A longer one splits the bout, and so can one that's next to a movement. Whatever is then left with less than 2 s doesn't count at all, so **`seconds` can be short by far more than the share of frames lost.**
 - `distance` adds up the recorded steps, jitter included. Positions are never smoothed or filled in.
 - For freezing in a zone or a window, combine that with `still` first, and make `bouts` of the result. If you combine the bouts instead, each lost frame ends `longest_visit`.
 
@@ -57,7 +58,7 @@ In each result, `seconds` is the time frozen, and `longest_visit` is the most of
     {"id":3,"call":"not","of":1}
     {"id":4,"call":"still","speed":20,"over":0.2}
     {"id":5,"call":"all","of":[2,3,4]}
-    {"id":6,"call":"bouts","of":5,"at_least":2,"max_break":0.3}
+    {"id":6,"call":"bouts","of":5,"at_least":2,"max_break":0.5}
     {"id":7,"call":"measure","of":6,"group":"control"}
 
 Each result's `seconds` is the time frozen after all of that animal's touches. Bear in mind that:

@@ -577,11 +577,10 @@ test "README's way to score freezing finds it despite jitter and dropouts" with 
   with_server(() => {
     track = `"group":"control","animal":"m1","fps":30,` + "\"frames\":[{jittery_frames()}]"
     expect send("a", request(1, "upload", track)).contains(`"stored":true`)
-    expect create("a", "still", `"speed":20`) == 1
-    expect_totals(create("a", "bouts", `"of":1,"at_least":2`), `"seconds":0.000,`)
+    freezing = follow(recipe("Scoring freezing"))
+    expect create("a", "still", `"speed":20`) == 3
+    expect_totals(create("a", "bouts", `"of":3,"at_least":2`), `"seconds":0.000,`)
 
-    expect create("a", "still", `"speed":20,"over":0.2`) == 3
-    freezing = create("a", "bouts", `"of":3,"at_least":2,"max_break":0.3`)
     replies = send_all("a", [measure(2, freezing)])
     reply = json.parse(replies[0])
     expect reply.at("result").at("visits").int() == 50
@@ -723,12 +722,7 @@ test "README's probe example finds just the freezing that follows the touch" wit
   with_server(() => {
     track = `"group":"control","animal":"m1","fps":30,` + "\"frames\":[{jittery_frames()}]"
     expect send("a", request(1, "upload", track)).contains(`"stored":true`)
-    expect create("a", "circle", `"center":[450,0],"radius":15`) == 1
-    expect create("a", "after", `"of":1,"lasting":5`) == 2
-    expect create("a", "not", `"of":1`) == 3
-    expect create("a", "still", `"speed":20,"over":0.2`) == 4
-    expect create("a", "all", `"of":[2,3,4]`) == 5
-    drawing = draw(create("a", "bouts", `"of":5,"at_least":2,"max_break":0.3`))
+    drawing = draw(follow(recipe("Freezing after each touch of a probe")))
 
     // The touch ends at about frame 154, and the walk at 179. Frame 181 is the first whose span has
     // just one 3 mm step in it, which makes 15 mm/s.

@@ -404,6 +404,24 @@ test "allowing longer breaks never takes a frame out of a bout" (
   }
 }
 
+type DropoutSize = Size where 1 <= it <= 20
+
+test "README's rule for `max_break` carries a bout across a dropout, at any rate and `over`" (
+  rate: Rate,
+  over: Time,
+  lost: DropoutSize,
+) {
+  span = max((over.milliseconds(rate) * rate.millihertz + 500_000) / 1_000_000, 1)
+  max_break = ((span + lost) * 1_000_000).ceil_div(rate.millihertz)
+  rest = List<Spot?>.filled(span + 1, Spot { x: 0, y: 0 })
+  track = Recording { rate, positions: rest + List.filled(lost, none) + rest }.track()
+  freezing = condition.still(1, over.milliseconds(rate)).bouts(0, max_break)
+
+  // Only the frames that are lost, or too near an end of the track to have a speed, are left out.
+  totals = measure(track.frames, freezing.judge(track), gaps_for(freezing, track.rate))
+  expect totals.visits.longest == track.frames.size - lost - span
+}
+
 test "`after` keeps the inside frames of its part, and of any shorter `lasting`" (
   question: Question,
   recording: Recording,
