@@ -47,7 +47,16 @@ In each result, `seconds` is the time frozen, and `longest_visit` is the most of
 - **A larger `max_break` counts more movement as freezing.** A break counts as frozen even if the mouse really moved in it, and it joins rests that are too short by themselves. So a mouse that darts between short rests can score one long freeze. Choose the smallest that covers your dropouts.
 - A lost frame adds no time, even in a bout. With stillness seen on both sides of it, a dropout within the limit costs just its own frames. At either end of a bout it costs up to `over` more. A longer one splits the bout, and so can one that's next to a movement. Whatever is then left with less than 2 s doesn't count at all, so **`seconds` can be short by far more than the share of frames lost.**
 - `distance` adds up the recorded steps, jitter included. Positions are never smoothed or filled in.
-- For freezing in a zone or a window, combine that with `still` first, and make `bouts` of the result. If you combine the bouts instead, each lost frame ends `longest_visit`.
+
+## Freezing in a zone or a window
+
+Combine that with `still` first, and make `bouts` of the result. If you combine the bouts instead, each lost frame ends `longest_visit`. On a new connection:
+
+    {"id":1,"call":"rectangle","from":[0,0],"to":[200,400]}
+    {"id":2,"call":"still","speed":20,"over":0.2}
+    {"id":3,"call":"all","of":[1,2]}
+    {"id":4,"call":"bouts","of":3,"at_least":2,"max_break":0.5}
+    {"id":5,"call":"measure","of":4,"group":"control"}
 
 ## Freezing after each touch of a probe
 

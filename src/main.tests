@@ -811,6 +811,45 @@ test "by each recipe, short dropouts within a freeze cost only their own frames"
   })
 }
 
+// Starts a new connection, and scores freezing within the zone or window that becomes handle 1.
+fn freezing_within(call: Str, fields: Str) -> Int {
+  close("a")
+  var lines = recipe("Freezing in a zone or a window")
+  lines[0] = request(1, call, fields)
+  follow(lines)
+}
+
+test "a mouse that rests on the line between two zones freezes half the time in each"
+    with scenarios {
+  with_server(() => {
+    frames = List.filled(900, "[200.1,100],[199.9,100]").join(",")
+    track = `"group":"control","animal":"m1","fps":30,` + "\"frames\":[{frames}]"
+    expect send("a", request(1, "upload", track)).contains(`"stored":true`)
+    for zone in [`"from":[0,0],"to":[200,400]`, `"from":[200.001,0],"to":[400,400]`] {
+      expect_totals(freezing_within("rectangle", zone), `"seconds":29.900,`)
+    }
+  })
+}
+
+test "a freeze across the end of a minute counts partly in each" with scenarios {
+  with_server(() => {
+    xs = List.filled_by(3600, at => "{4 * (at - (at - 1749).clamp(0, 102))}")
+    upload_walk(xs.join(" "), fps: 30.0)
+    expect_totals(follow(recipe("Scoring freezing")), `"seconds":3.233,`)
+    expect_totals(freezing_within("window", `"from":0,"to":60`), `"seconds":1.600,`)
+    expect_totals(freezing_within("window", `"from":60,"to":120`), `"seconds":1.633,`)
+  })
+}
+
+test "the probe example leaves out a short touch" with scenarios {
+  with_server(() => {
+    upload_walk("435 " + "434 ".repeat(40) + "435 ".repeat(9) + "434 ".repeat(40), fps: 30.0)
+    freezing = follow(recipe("Freezing after each touch of a probe"))
+    expect draw(freezing) == ".??" + "#".repeat(38) + ".".repeat(9) + "#".repeat(37) + "???"
+    expect_totals(freezing, `"seconds":2.500,`)
+  })
+}
+
 // ## What a client reads, against the slow model
 
 // Writes a number of thousandths with three decimal places.
