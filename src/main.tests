@@ -850,6 +850,63 @@ test "the probe example leaves out a short touch" with scenarios {
   })
 }
 
+// A stay near the probe's edge, which is at 435. A step of 4 mm or more isn't still.
+data Stay { x: NearProbe?, frames: Int where 1 <= it <= 70 }
+
+type NearProbe = Int where 432 <= it <= 437
+type Stays = List<Stay> where it.size <= 8
+
+// Uploads a mouse that begins with a freeze, and draws its freezing on the whole track.
+fn upload_stays(stays: Stays) -> Text {
+  xs = stays.map(stay => (stay.x.map(x => "{x} ") else "- ").repeat(stay.frames))
+  upload_walk("434 ".repeat(70) + xs.join(""), fps: 30.0)
+  draw(follow(recipe("Scoring freezing")))
+}
+
+test "freezing in a zone is the freezing at just the frames that are in it" (
+  stays: Stays,
+  edge: NearProbe,
+) with scenarios {
+  with_server(() => {
+    whole = upload_stays(stays)
+    scored = draw(freezing_within("rectangle", "\"from\":[0,0],\"to\":[{edge},1]"))
+    for at, there in draw(1).bytes {
+      expect (scored[at] == '#') == (there == '#' and whole[at] == '#')
+    }
+  })
+}
+
+test "freezing after a touch is the freezing at just the frames that follow one" (stays: Stays)
+    with scenarios {
+  with_server(() => {
+    whole = upload_stays(stays)
+    close("a")
+    scored = draw(follow(recipe("Freezing after each touch of a probe")))
+    probe = draw(1)
+    for at, touch in probe.bytes {
+      follows = touch == '.' and probe[max(at - 150, 0)..at].has('#')
+      expect (scored[at] == '#') == (follows and whole[at] == '#')
+    }
+  })
+}
+
+type BinMilliseconds = Int where 1000 <= it <= 10_000
+
+test "each frame of freezing counts in its own time bin, and in no other" (
+  stays: Stays,
+  width: BinMilliseconds,
+) with scenarios {
+  with_server(() => {
+    whole = upload_stays(stays)
+    for bin in 0..=whole.size * 1000 / (30 * width) {
+      times = "\"from\":{decimal(bin * width)},\"to\":{decimal((bin + 1) * width)}"
+      for at, mark in draw(freezing_within("window", times)).bytes {
+        expect (mark == '#') == (at * 1000 / (30 * width) == bin and whole[at] == '#')
+      }
+    }
+  })
+}
+
 // ## What a client reads, against the slow model
 
 // Writes a number of thousandths with three decimal places.
