@@ -1,7 +1,7 @@
 # Notes
 
 ## Open questions
-- **What does `after` say when the mouse may have been inside `of` unseen?** The ticket gives only inside and outside, but rules 1 and 7 outrank it. So a lost frame is unknown, even just after a touch. A tracked frame is unknown too, if `of` was never inside within `lasting` but was unknown at some frame there, since that frame may have hidden a touch. No time inside is lost by the second, but on a track with frequent dropouts few frames are outside. Then the handle's `visits` run together, and its `not` is seldom inside. Calling those frames outside would mean giving up rule 7.
+None.
 
 ## Rules that must always hold
 1. A frame with lost tracking is unknown, whatever I ask about it.
@@ -16,6 +16,7 @@
 10. A frame that's inside `of` is inside its `after`.
 11. Raising `lasting` never takes a frame out of that `after` handle's inside frames.
 12. By README.md's recipes, a dropout of up to 0.3 s at 30 frames a second, with stillness seen on both sides of it, costs only its own frames.
+13. By README.md's recipes, freezing in a zone or a window is never more than the time there, and freezing in time bins adds up to the whole, frame for frame.
 
 ## Other rules
 - To replace a track, remove it first. A name that's taken is refused when the upload's last piece arrives, and that upload is dropped.
@@ -28,6 +29,7 @@
 - A `null` for any of those three is `invalid`.
 - Only a list of one makes an `all` or an `any` count as that handle. With `[2,2]`, as with the `not` of a `not`, a lost frame in a bout ends `longest_visit`.
 - An `after` has a speed in it if its `of` has, and isn't itself a `bouts`. So a lost frame ends its `longest_visit` just if there's a `still` or a `moving` in `of`, even when `lasting` is 0.
+- A frame that's unknown for `of` leaves those after it unknown for an `after`, even where `of` is a `window` or a speed, and nothing could have been hidden.
 - For `bouts` of `bouts`, `longest_visit` goes by the outer handle's own `max_break`.
 - Where a polygon crosses itself, a point is inside if it's enclosed an odd number of times.
 - A bout or a visit that's cut off by the start or end of the recording is judged by the part that was recorded.

@@ -50,30 +50,36 @@ In each result, `seconds` is the time frozen, and `longest_visit` is the most of
 
 ## Freezing in a zone or a window
 
-Combine that with `still` first, and make `bouts` of the result. If you combine the bouts instead, each lost frame ends `longest_visit`. On a new connection:
+Find the bouts on the whole track, and then take the part of them that's in the zone. On a new connection:
 
     {"id":1,"call":"rectangle","from":[0,0],"to":[200,400]}
     {"id":2,"call":"still","speed":20,"over":0.2}
-    {"id":3,"call":"all","of":[1,2]}
-    {"id":4,"call":"bouts","of":3,"at_least":2,"max_break":0.5}
+    {"id":3,"call":"bouts","of":2,"at_least":2,"max_break":0.5}
+    {"id":4,"call":"all","of":[1,3]}
     {"id":5,"call":"measure","of":4,"group":"control"}
+
+For a time bin, make the first handle a `window`. A bout needs its 2 s on the whole track, and any part of it counts, however short. So `seconds` is never more than the time in the zone or the window, and the `inside` frames of time bins add up to the whole track's. Don't make `bouts` of the combination: leaving the zone briefly would be a break, and count as frozen there. Bear in mind that:
+
+- `visits` counts the parts, and not the bouts. A bout counts once each time that it enters the zone, and once in each bin that it reaches, so bins' `visits` don't add up. **Jitter at an edge multiplies `visits`:** a mouse that freezes on the outline can have hundreds in a minute.
+- `longest_visit` is the longest unbroken run of frozen frames there. Each lost frame ends it, and so does the edge. For the number of bouts and the longest one, measure handle 3.
 
 ## Freezing after each touch of a probe
 
-`after` gives one handle for the seconds after something happens, whenever each animal does it. On a new connection, this scores freezing in the 5 s after each touch of a probe, and leaves the touch itself out:
+`after` gives one handle for the seconds after something happens, whenever each animal does it. On a new connection, this scores freezing in the 5 s after each touch of a probe, and leaves the touch itself out. As for a zone, it finds the bouts on the whole track first:
 
     {"id":1,"call":"circle","center":[450,0],"radius":15}
     {"id":2,"call":"after","of":1,"lasting":5}
     {"id":3,"call":"not","of":1}
     {"id":4,"call":"still","speed":20,"over":0.2}
-    {"id":5,"call":"all","of":[2,3,4]}
-    {"id":6,"call":"bouts","of":5,"at_least":2,"max_break":0.5}
+    {"id":5,"call":"bouts","of":4,"at_least":2,"max_break":0.5}
+    {"id":6,"call":"all","of":[2,3,5]}
     {"id":7,"call":"measure","of":6,"group":"control"}
 
 Each result's `seconds` is the time frozen after all of that animal's touches. Bear in mind that:
 
-- The 5 s run from the last frame of a touch, and a bout needs its 2 s within them. To count the start of a bout that goes on past them, make `bouts` of handle 4, and combine that with 2 and 3.
-- **A lost frame may have hidden a touch,** so the 5 s after it are unknown for handle 2, unless a touch that was seen puts them inside. That takes nothing from `seconds`. But with frequent dropouts few frames are outside, so handle 2's `visits` run together and its `not` is seldom inside. Count touches by the `visits` of the probe itself.
+- The 5 s run from the last frame of a touch, and any part of a bout that's within them counts. `visits` and `longest_visit` are about those parts, as for a zone, so a touch in the middle of a bout makes two visits of it.
+- **A lost frame may have hidden a touch,** so the 5 s after it are unknown for handle 2, unless a touch that was seen puts them inside. That takes nothing from `seconds`. But with frequent dropouts few frames are outside, so handle 2's `visits` run together and its `not` is seldom inside.
+- The `visits` of the probe itself count touches only if the mouse comes and goes cleanly. **Jitter multiplies them too,** while it rests at the probe's edge.
 
 ## The protocol
 

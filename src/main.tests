@@ -767,6 +767,14 @@ fn follow(lines: [Text]) -> Int {
   json.parse(lines[lines.size - 1]).at("of").int()
 }
 
+// Starts a new connection, and scores freezing within the zone or window that becomes handle 1.
+fn freezing_within(call: Str, fields: Str) -> Int {
+  close("a")
+  var lines = recipe("Freezing in a zone or a window")
+  lines[0] = request(1, call, fields)
+  follow(lines)
+}
+
 // 4 s of rest, in which `count` frames are lost from frame 60 on.
 fn rest_with_dropout(count: Size) -> Text {
   "0 ".repeat(60) + "- ".repeat(count) + "0 ".repeat(60 - count)
@@ -802,21 +810,18 @@ test "by each recipe, short dropouts within a freeze cost only their own frames"
   with_server(() => {
     upload_walk(damaged, fps: 30.0)
     upload_walk(damaged.replace("-", "434"), fps: 30.0, animal: "m2")
-    freezing = follow(recipe(each("Scoring freezing", "Freezing after each touch of a probe")))
+    freezing = match each(0..3) {
+      0 => follow(recipe("Scoring freezing"))
+      1 => follow(recipe("Freezing after each touch of a probe"))
+      else => freezing_within("window", `"from":0,"to":10`)
+    }
+
     (scored, whole) = (draw(freezing), draw(freezing, animal_at: 1))
     expect whole.count("#") >= 60
     for at, x in damaged.words().list() {
       expect (scored[at] == '#') == (whole[at] == '#' and x != "-")
     }
   })
-}
-
-// Starts a new connection, and scores freezing within the zone or window that becomes handle 1.
-fn freezing_within(call: Str, fields: Str) -> Int {
-  close("a")
-  var lines = recipe("Freezing in a zone or a window")
-  lines[0] = request(1, call, fields)
-  follow(lines)
 }
 
 test "a mouse that rests on the line between two zones freezes half the time in each"
@@ -826,7 +831,9 @@ test "a mouse that rests on the line between two zones freezes half the time in 
     track = `"group":"control","animal":"m1","fps":30,` + "\"frames\":[{frames}]"
     expect send("a", request(1, "upload", track)).contains(`"stored":true`)
     for zone in [`"from":[0,0],"to":[200,400]`, `"from":[200.001,0],"to":[400,400]`] {
-      expect_totals(freezing_within("rectangle", zone), `"seconds":29.900,`)
+      freezing = freezing_within("rectangle", zone)
+      expect_totals(freezing, `"seconds":29.900,`)
+      expect_totals(freezing, `"visits":897,"longest_visit":0.033,`)
     }
   })
 }
