@@ -89,6 +89,31 @@ test "starting another track abandons an unfinished one" with scenarios {
   })
 }
 
+test "an invalid first piece drops the upload, so two recordings aren't joined" with scenarios {
+  with_server(() => {
+    expect error_of(send("a", piece("m1", 0, "[[1,0],[1,0]]"))) is none
+    expect error_of(send("a", piece("m1", 0, "[[9,0],[null,null]]"))) == "invalid"
+    expect error_of(send("a", piece("m1", 2, "[[9,0],[9,0]]"))) == "out_of_order"
+    expect error_of(send("a", request(2, "tracks", `"group":"control"`))) == "no_such_group"
+
+    expect error_of(send("a", piece("m1", 0, "[[9,0],null]"))) is none
+    expect send("a", piece("m1", 2, "[[9,0],[9,0]]")).contains(`"stored":true`)
+    expect draw(create("a", "circle", `"center":[9,0],"radius":1`)) == "#?##"
+  })
+}
+
+test "an invalid later piece drops the upload, but another invalid call doesn't" with scenarios {
+  with_server(() => {
+    expect error_of(send("a", piece("m2", 0, "[[1,0],[1,0]]"))) is none
+    expect error_of(send("a", piece("m2", 2, "[[9,0],[null,null]]"))) == "invalid"
+    expect error_of(send("a", piece("m2", 2, "[[9,0],[9,0]]"))) == "out_of_order"
+
+    expect error_of(send("a", piece("m2", 0, "[[1,0],[1,0]]"))) is none
+    expect error_of(send("a", request(1, "circle", `"center":[0,0],"radius":-1`))) == "invalid"
+    expect send("a", piece("m2", 2, "[[9,0],[9,0]]")).contains(`"stored":true`)
+  })
+}
+
 test "an upload that runs out of memory is dropped, and its connection carries on" with scenarios {
   with_server(() => {
     _ = send("a", piece("m1", 0, "[null,null]"))
