@@ -114,6 +114,54 @@ test "an invalid later piece drops the upload, but another invalid call doesn't"
   })
 }
 
+table BadUpload | line: Str {
+  bad_frame     | `{"id":1,"call":"upload","group":"g","animal":"m","fps":1,"frames":[[0]]}`
+  bad_start     | `{"id":1,"call":"upload","group":"g","animal":"m","fps":1,"frames":[],"start":-1}`
+  later_piece   | `{"id":1,"call":"upload","group":"g","animal":"m","fps":0,"frames":[],"start":1}`
+  no_fields     | `{"id":1,"call":"upload"}`
+  call_last     | `{"color":{"call":"circle"},"name":"\\\",[","id":1, "call" : "upload" }`
+  call_twice    | `{"id":1,"call":"upload","call":"upload"}`
+  escaped_call  | `{"id":1,"c\u0061ll":"\u0075pload"}`
+  id_with_point | `{"id":1.0,"call":"upload","group":"g","animal":"m","fps":1,"frames":[]}`
+}
+
+table BadCall    | line: Str {
+  bad_field      | `{"id":1,"call":"circle","center":[0,0],"radius":-1}`
+  no_call        | `{"id":1}`
+  unknown_call   | `{"id":1,"call":"uploads"}`
+  call_not_text  | `{"id":1,"call":["upload"]}`
+  nested_upload  | `{"id":1,"call":"groups","of":{"id":2,"call":"upload","x":0}}`
+  upload_as_name | `{"id":1,"call":"tracks","group":"upload","x":",\"call\":\"upload\","}`
+}
+
+type UploadStep = next_piece | bad_upload(BadUpload) | bad_call(BadCall)
+
+// The tool sends a track a frame at a time, over and over, and takes no notice of the replies.
+test "a track is stored just if no upload was invalid between its first piece and its last" (
+  steps: List<UploadStep>,
+) with scenarios {
+  with_server(() => {
+    var sent = 0, is_broken = false
+    for step in steps {
+      match step {
+        :bad_call(call) => expect error_of(send("a", call.line)) == "invalid"
+        :bad_upload(bad) => {
+          expect error_of(send("a", bad.line)) == "invalid"
+          is_broken = true
+        }
+        :next_piece => {
+          (animal, start) = ("m{sent / 4}", sent % 4)
+          if start == 0 { is_broken = false }
+          reply = send("a", piece(animal, start, "[null]"))
+          expect error_of(reply) == if is_broken { "out_of_order" } else { none }
+          expect reply.contains(`"stored":true`) == (start == 3 and not is_broken)
+          sent += 1
+        }
+      }
+    }
+  })
+}
+
 test "an upload that runs out of memory is dropped, and its connection carries on" with scenarios {
   with_server(() => {
     _ = send("a", piece("m1", 0, "[null,null]"))
