@@ -17,6 +17,7 @@ None.
 11. Raising `lasting` never takes a frame out of that `after` handle's inside frames.
 12. By README.md's recipes, a dropout of up to 0.3 s at 30 frames a second, with stillness seen on both sides of it, costs only its own frames.
 13. By README.md's recipes, freezing in a zone or a window is never more than the time there, and freezing in time bins adds up to the whole, frame for frame.
+14. A stored track never joins pieces from before and after an `upload` that was `invalid`.
 
 ## Other rules
 - To replace a track, remove it first. A name that's taken is refused when the upload's last piece arrives, and that upload is dropped.

@@ -96,7 +96,7 @@ Lengths are in millimeters and times in seconds, and every number is rounded to 
 | `tracks` | `group` | Lists a group's animals, with their `fps` and numbers of `frames`. |
 | `remove` | `group`, `animal` | Removes a track. |
 
-Send a long track as several `upload` calls, in order. Give each the whole track's `frame_count`, and the number of its own first frame as `start`. The track is `stored` when its last frame arrives.
+Send a long track as several `upload` calls, in order. Give each the whole track's `frame_count`, and the number of its own first frame as `start`. The track is `stored` when its last frame arrives. Any `upload` that's `invalid` drops the connection's upload in progress, whatever its `start`, and later pieces get `out_of_order` until one starts at frame 0. Other invalid calls leave the upload alone.
 
 ### Handles
 
@@ -187,7 +187,7 @@ The proofs begin at a request that has been parsed, and end at the values in a r
 
 **Tracks**
 
-- A piece continues an upload only if it has the same names and rate, and starts where the last piece ended. That doesn't tell two recordings of one animal apart, so if a first piece is refused, don't send the rest.
+- A piece continues an upload only if it has the same names and rate, and starts where the last piece ended. An `invalid` upload leaves nothing to continue, and any other invalid call changes nothing. Telling those two apart is only tested.
 - Only a complete upload is stored. The stored track has the names, the rate and the frames of the pieces that were taken, rounded to three decimal places.
 - A group holds each animal once, in order of name. A track is added just if its name is free and there's room, and adding or removing one leaves every other as it was. Only `remove` removes one.
 - These are proved of one request at a time. That tools which race each see a whole change is only tested, and so are the replies to `groups` and `tracks`.

@@ -62,7 +62,7 @@ Call is Json {
 }
 
 pub data Request { id: Int, body: Body }
-pub type Body = call(Call) | invalid(why: Text)
+pub type Body = call(Call) | invalid(why: Text, is_upload: Bool)
 
 data ValidLine is Json { id: Int, call: format.Flat<Call> }
 data AnyLine is Json { id: Int }
@@ -72,8 +72,19 @@ pub fn parse(line: [u8]) -> Request? {
   // An unknown field is an error, since skipping a misspelled one would measure the wrong thing.
   valid = json.decode_strict<ValidLine>(line) catch e {
     AnyLine { id } = json.decode<AnyLine>(line) catch _ { return none }
-    return Request { id, body: :invalid(e.public_message()) }
+    return Request { id, body: :invalid(e.public_message(), is_upload(line)) }
   }
 
   Request { id: valid.id, body: :call(valid.call.value) }
+}
+
+// Whether its `call` is "upload", whatever else is wrong with the line.
+fn is_upload(line: [u8]) -> Bool {
+  options = json.Options { allow_duplicates: true, keep_deeper_raw: true }
+  json.parse_with(line, options)
+      .root()
+      .entries()
+      .any(member => member.name == "call" and member.value.as_text() == "upload") catch _ {
+    false
+  }
 }

@@ -14,7 +14,7 @@ import ./upload { Header, Upload }
 import ./zone
 
 // What belongs to one connection, and ends with it.
-pub unique type Session { handles: Handles = Handles.new(), upload: Upload? = none }
+pub unique type Session { handles: Handles = Handles.new(), pub readonly upload: Upload? = none }
 
 pub fn Session.new() -> Session { Session {} }
 
@@ -140,6 +140,14 @@ fn Session.job(self, id: Int, report: Report, query: Query) -> Job {
     condition: @handles.get(query.of),
     tracks: shared_state.read(Library, groups => groups.select(query.group, query.animal)),
   }
+}
+
+// For a piece that couldn't be read. It may have begun another recording, whose later pieces would
+// then be taken for the rest of this one.
+pub fn Session.drop_upload(edit self) {
+  claim @upload is none and identical(@handles, old @handles)
+
+  @upload = none
 }
 
 // A piece that starts at frame 0 begins a new upload, in place of any that's unfinished.

@@ -51,8 +51,16 @@ fn serve_requests(edit connection: listener.Connection) {
 }
 
 fn reply_to(edit session: Session, request: requests.Request) -> Text? {
+  // Nothing that was sent before an invalid upload is left for a later piece to continue.
+  claim if request.body is :invalid(_, is_upload) {
+    if is_upload { session.upload is none } else { identical(session, old session) }
+  }
+
   match request.body {
-    :invalid(why) => replies.invalid(request.id, why)
+    :invalid(why, is_upload) => {
+      if is_upload { session.drop_upload() }
+      replies.invalid(request.id, why)
+    }
     :call(call) => session.answer(request.id, call) catch refusal {
       replies.refused(request.id, refusal)
     }
