@@ -44,29 +44,40 @@ pub fn Client.expect_reply(edit self, part: Str) {
   if not reply.contains(part) { panic("expected {part} in {reply}") }
 }
 
+pub fn expect_done_or_no_room(reply: Str) {
+  if not (reply.contains(`"done"`) or reply.contains(`"out_of_memory"`)) { panic("got {reply}") }
+}
+
 // Uploads part of a mouse that steps 5 mm, is lost for a frame and starts again.
-pub fn Client.upload_piece(edit self, group: Str, start: Int, frame_count: Int) -> Text {
+pub fn Client.upload_piece(
+  edit self,
+  group: Str,
+  start: Int,
+  frame_count: Int,
+  animal: Str = "m1",
+) -> Text {
   frames = List.filled(piece_size / 4, "[0,0],[0,0],[3,4],null").join(",")
   @send(
-    `"call":"upload","animal":"m1","fps":25,`
+    `"call":"upload","fps":25,`
+      + "\"animal\":\"{animal}\","
       + "\"group\":\"{group}\",\"start\":{start},\"frame_count\":{frame_count},\"frames\":[{frames}]"
   )
   @receive()
 }
 
 // Returns the last reply.
-pub fn Client.upload(edit self, group: Str, frame_count: Int) -> Text {
+pub fn Client.upload(edit self, group: Str, frame_count: Int, animal: Str = "m1") -> Text {
   var reply = ""
   for start in 0..frame_count by piece_size {
-    reply = @upload_piece(group, start, frame_count)
+    reply = @upload_piece(group, start, frame_count, animal)
     if reply.contains(`"error"`) { break }
   }
 
   reply
 }
 
-pub fn Client.store(edit self, group: Str, frame_count: Int) {
-  reply = @upload(group, frame_count)
+pub fn Client.store(edit self, group: Str, frame_count: Int, animal: Str = "m1") {
+  reply = @upload(group, frame_count, animal)
   if not reply.contains(`"stored":true`) { panic("{group} wasn't stored: {reply}") }
 }
 

@@ -2,7 +2,7 @@
 // has to be answered, and a client panics if its connection is closed.
 import net
 import random
-import ./harness { Client, longest_track, piece_size, with_server }
+import ./harness { Client, expect_done_or_no_room, longest_track, piece_size, with_server }
 
 // Each of these would fit alone. Their pieces take turns.
 fn upload_together(port: net.Port) {
@@ -26,10 +26,6 @@ unique type Tool { client: Client, group: Text = "", sent: Int = 0, frame_count:
 // With this much memory, it fits if little else is there.
 const crowded_memory = "300M"
 const largest_fit = 7_000_000
-
-fn expect_done_or_no_room(reply: Str) {
-  if not (reply.contains(`"done"`) or reply.contains(`"out_of_memory"`)) { panic("got {reply}") }
-}
 
 // Returns true if that stored the track.
 fn Tool.send_piece(edit self) -> Bool {

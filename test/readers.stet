@@ -1,0 +1,47 @@
+// Checks that what other tools read never costs a tool its connection or its handles. A client
+// panics if its connection is closed.
+import net
+import tasks
+import ./harness { Client, expect_done_or_no_room, longest_track, with_server }
+
+fn client_with_circle(port: net.Port) -> Client {
+  var client = Client.new(port)
+  client.send(`"call":"circle","center":[0,0],"radius":1`)
+  client.expect_reply(`"handle":1`)
+  client
+}
+
+fn read_spans_slowly(edit client: Client) {
+  for id in 2..=5 { client.send(`"call":"spans","of":1,"group":"long"`, id) }
+  for _ in 0..600 {
+    if client.receive().contains(`"error"`) { return }
+    _ = tasks.sleep(10ms)
+  }
+}
+
+fn upload_in_one_line(edit client: Client, number: Int) {
+  frames = List.filled(100_000, "[123,200]").join(",")
+  client.send(
+    `"call":"upload","group":"new","fps":25,` + "\"animal\":\"m{number}\",\"frames\":[{frames}]"
+  )
+  expect_done_or_no_room(client.receive())
+  client.send(`"call":"release","handle":1`)
+  client.expect_reply(`"done"`)
+}
+
+fn upload_while_others_read(port: net.Port) {
+  var lab = Client.new(port)
+  for number in 0..5 { lab.store("long", longest_track, animal: "m{number}") }
+  var tools = List.filled_by(16, _ => client_with_circle(port))
+  tasks.each(edit tools, (at, tool) => {
+    if at < 12 {
+      _ = tasks.sleep(300ms * at)
+      read_spans_slowly(edit tool)
+    } else {
+      _ = tasks.sleep(300ms * at + 2s)
+      upload_in_one_line(edit tool, at)
+    }
+  })
+}
+
+fn main() { with_server("1G", upload_while_others_read) }
