@@ -200,6 +200,20 @@ pub fn Condition.judge(self, track: Track) -> List<Verdict> {
   }
 }
 
+// The most lists of verdicts that `judge` holds at once.
+pub fn Condition.peak_lists(self) -> Size {
+  // allow(deep-input): a part is smaller than its whole, so `max_size` limits the depth.
+  match @rule.value {
+    :in_zone(_) | :near_wall(_, _) | :window(_, _) | :still(_, _) => 1
+    :bouts(part, _, _) | :after(part, _) => part.peak_lists()
+    :opposite(part) => max(part.peak_lists(), 2)
+    :both(a, b) | :either(a, b) => {
+      (first, second) = if a.size >= b.size { (a, b) } else { (b, a) }
+      max(max(first.peak_lists(), 1 + second.peak_lists()), 3)
+    }
+  }
+}
+
 fn bout_limits(at_least: Milliseconds, max_break: Milliseconds, rate: Millihertz) -> BoutLimits {
   BoutLimits {
     min_frames: frames_lasting(at_least, rate),

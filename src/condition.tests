@@ -99,3 +99,10 @@ test "an aftermath adds one part, however long it lasts" {
   expect deep.draw("919?9") == ".##?#"
   expect deep.after(0) fails :too_complex
 }
+
+test "the lists that are held at once grow with a condition's width, and not its depth" {
+  var chain = nest(), tree = nest()
+  for _ in 0..200 { chain = nest().both(chain).bouts(0) }
+  for _ in 0..7 { tree = tree.either(tree) }
+  expect [nest(), nest().opposite(), chain, tree].map(each => each.peak_lists()) == [1, 2, 3, 9]
+}

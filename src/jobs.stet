@@ -2,10 +2,12 @@
 import cores
 import semaphore
 import tasks
+import server/slots
 import ./condition { Condition }
 import ./handles { Handles }
 import ./library { Library }
 import ./measurement { gaps_for, measure }
+import ./memory { Share }
 import ./refusal { Refusal }
 import ./replies
 import ./spans
@@ -16,6 +18,15 @@ import ./track { Track }
 const max_animals_at_once = 4
 
 const spans_in_reply = 1000
+
+// A job's tasks hold this much besides their stacks, mostly in lists of its tracks.
+const job_bytes = 32 << 10
+
+// A page of spans, and the copies of its reply on their way to the socket.
+const page_bytes = 256 << 10
+
+// A track that needs no more than this never waits for memory.
+const small_work_bytes = 1 << 20
 
 // A job waits for a turn before each animal, so a short one isn't stuck behind whole groups.
 shared port Turns = semaphore.Semaphore
@@ -81,6 +92,7 @@ fn stream(job: Job) {
     post_totals.calls.size + post_spans.calls.size == job.tracks.size
   }
 
+  _room = reserve(job_bytes)
   for track in job.tracks {
     semaphore.with_permit(Turns, () => match job.report {
       :totals => post_totals(job.id, job.condition, track.value)
@@ -109,9 +121,10 @@ fn post_totals(id: Int, condition: Condition, track: Track) {
 
   claim if succeeds { Streams.post.calls.size == 1 }
 
-  measured = cores.compute(
-    () => measure(track.frames, condition.judge(track), gaps_for(condition, track.rate))
-  ) else fail Refusal.canceled
+  measured = compute(
+    condition.peak_lists() * track.frames.size,
+    () => measure(track.frames, condition.judge(track), gaps_for(condition, track.rate)),
+  )
   post(replies.result(id, replies.measured(track, measured)))
 }
 
@@ -142,7 +155,10 @@ fn post_spans(id: Int, condition: Condition, track: Track) {
       and page.end == track.frames.size
   }
 
-  verdicts = cores.compute(() => Frozen.of(condition.judge(track))) else fail Refusal.canceled
+  // Freezing copies the verdicts, and from then on the runtime counts them.
+  _room = reserve(page_bytes)
+  bytes = max(condition.peak_lists(), 2) * track.frames.size
+  verdicts = compute(bytes, () => Frozen.of(condition.judge(track)))
   var start: Size = 0
   loop {
     page = spans.page(verdicts.value, start, spans_in_reply)
@@ -157,4 +173,32 @@ fn post_spans(id: Int, condition: Condition, track: Track) {
 fn post(reply: Str) {
   if not Streams.changes().wait_until(forever, () => Streams.has_room()) { fail Refusal.canceled }
   Streams.post(reply)
+}
+
+// Runs work that needs that many bytes, where a verdict takes one. Large work queues for half of
+// the room, so that it leaves some for uploads and isn't refused just for coming all at once.
+inline fn compute<R: Copy + Owned>(bytes: Size, work: pure fn() -> R allowing tasks.Pauses) -> R {
+  if bytes <= small_work_bytes { return compute_now(bytes, work) }
+  slots.run_when_free_by_size(
+    "judging",
+    bytes,
+    memory.room_for_work() / 2,
+    forever,
+    () => compute_now(bytes, work),
+  ) else fail Refusal.canceled
+}
+
+inline fn compute_now<R: Copy + Owned>(
+  bytes: Size,
+  work: pure fn() -> R allowing tasks.Pauses,
+) -> R {
+  _room = reserve(bytes)
+  cores.compute(work) else fail Refusal.canceled
+}
+
+fn reserve(bytes: Size) -> Share {
+  memory.reserve(bytes) else {
+    Log.line("a measurement was stopped: there's no room for its {bytes} bytes")
+    fail Refusal.stopped
+  }
 }

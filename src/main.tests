@@ -510,6 +510,18 @@ test "a measurement that races with its cancel ends just once" with scenarios {
   })
 }
 
+test "a measurement that has no room is stopped, and its connection carries on" with scenarios {
+  with_server(() => {
+    _ = send_all("a", [upload("m1", "[[0,0],[0,0]]"), request(1, "still", `"speed":1`)])
+    runtime.simulate_memory_shortage(true)
+    query = request(2, each("measure", "spans"), `"of":1,"group":"control"`)
+    expect error_of(send("a", query)) == "stopped"
+
+    runtime.simulate_memory_shortage(false)
+    expect_whole_stream(send_all("a", [measure(2, 1)]), ["m1"], inside: 1)
+  })
+}
+
 test "a connection may have 256 measurements in progress" with scenarios {
   with_server(() => {
     _ = upload_large_group()

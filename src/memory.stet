@@ -1,23 +1,37 @@
-// Whether there's room for more data. The runtime's own test counts stored tracks and handles, but
-// not what a connection holds for itself. So unfinished uploads keep their sizes in a ledger.
+// Whether there's room for more data, or for more work.
+//
+// Once 75% of the memory is in use, the runtime stops any task that needs a few megabytes, and a
+// connection's task takes its handles with it. So all that's large asks for room first. The
+// runtime's own tests count stored tracks, handles and other Frozen values, but not what a task
+// holds for itself, so those sizes are kept in a ledger.
+import runtime
+import serving
 import server/config
+
+// Data may fill 70%, so a full server can still work. What's left of the 75% is for small things.
+const work_percent = 73
+
+const page_size = 4096
 
 shared port Shares = Ledger { open, resize, close, total }
 
 default Shares = Ledger {}
 
-type Ledger { sizes: Map<Int, Size> = Map(), next_id: Int = 0 }
+type Ledger { sizes: Map<Int, Size> = Map(), sum: Int = 0, next_id: Int = 0 }
 
 fn Ledger.open(edit self) -> Int {
   @next_id += 1
   @next_id
 }
 
-fn Ledger.resize(edit self, id: Int, bytes: Size) { @sizes[id] = bytes }
+fn Ledger.resize(edit self, id: Int, bytes: Size) {
+  @sum += bytes - (@sizes.get(id) else 0)
+  @sizes[id] = bytes
+}
 
-fn Ledger.close(edit self, id: Int) { @sizes.swap_remove(id) }
+fn Ledger.close(edit self, id: Int) { @sum -= @sizes.swap_remove(id) else 0 }
 
-fn Ledger.total(self) -> Int { @sizes.values().sum() }
+fn Ledger.total(self) -> Int { @sum }
 
 // Memory that counts as used until this is dropped, however its connection ends.
 pub unique type Share { id: Int } cleanup Shares.close(id)
@@ -26,5 +40,19 @@ pub fn Share.new() -> Share { Share { id: Shares.open() } }
 
 pub fn Share.resize(self, bytes: Size) { Shares.resize(@id, bytes) }
 
-// Returns true if that many more bytes fit.
+// Returns true if that many more bytes of data fit.
 pub fn has_room(bytes: Int = 0) -> Bool { config.has_memory_for_growth(Shares.total() + bytes) }
+
+// Returns room for work that will end, or none if it doesn't fit.
+pub fn reserve(bytes: Size) -> Share? {
+  if serving.lasts_past(work_percent, (Shares.total() + bytes).ceil_div(page_size)) { return none }
+  share = Share.new()
+  share.resize(bytes)
+  share
+}
+
+// The bytes that data leaves for work, whether or not they're reserved.
+pub fn room_for_work() -> Size {
+  limit = runtime.read(:memory_limit) else return Size.max_items()
+  max(limit / 100 * work_percent - (runtime.read(:memory_long_lived) else 0), 0)
+}
