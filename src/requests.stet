@@ -2,6 +2,7 @@
 import format
 import json { Json }
 import ./handles { Handle }
+import ./skim { Skim }
 import ./track { FrameCount, Name }
 import ./units { FramesPerSecond, Magnitude, Position, Seconds }
 
@@ -72,19 +73,8 @@ pub fn parse(line: [u8]) -> Request? {
   // An unknown field is an error, since skipping a misspelled one would measure the wrong thing.
   valid = json.decode_strict<ValidLine>(line) catch e {
     AnyLine { id } = json.decode<AnyLine>(line) catch _ { return none }
-    return Request { id, body: :invalid(e.public_message(), is_upload(line)) }
+    return Request { id, body: :invalid(e.public_message(), Skim.of(line).is_upload) }
   }
 
   Request { id: valid.id, body: :call(valid.call.value) }
-}
-
-// Whether its `call` is "upload", whatever else is wrong with the line.
-fn is_upload(line: [u8]) -> Bool {
-  options = json.Options { allow_duplicates: true, keep_deeper_raw: true }
-  json.parse_with(line, options)
-      .root()
-      .entries()
-      .any(member => member.name == "call" and member.value.as_text() == "upload") catch _ {
-    false
-  }
 }
