@@ -18,6 +18,7 @@ None.
 12. By README.md's recipes, a dropout of up to 0.3 s at 30 frames a second, with stillness seen on both sides of it, costs only its own frames.
 13. By README.md's recipes, freezing in a zone or a window is never more than the time there, and freezing in time bins adds up to the whole, frame for frame.
 14. A stored track never joins pieces from before and after an `upload` that was `invalid`.
+15. With a memory limit of 500 MB or more, what other tools read never costs me my connection or my handles. A valid line within the size limit gets a reply under its `id`, if only `out_of_memory`.
 
 ## Other rules
 - To replace a track, remove it first. A name that's taken is refused when the upload's last piece arrives, and that upload is dropped.
@@ -40,4 +41,6 @@ None.
 - A client that closes its sending side still gets the results of its measurements. One that has gone has them stopped within about 2 seconds.
 - At SIGTERM, running measurements get up to 10 seconds to finish. Then their clients get `shutting_down`, or a reset if they have closed their sending side.
 - When memory is short, uploads and new handles are refused with `out_of_memory`. Any piece may be refused, if other tools have used the room since the upload began. That upload is then dropped, so that the others can finish, and has to start again from frame 0.
-- No memory is set aside for measurements, and one that runs out ends with `stopped`. With a memory limit under 500 MB, a full server may also reset a connection that sends a line near the largest size.
+- Tracks and handles may fill 70% of the memory limit, less what measurements and unfinished lines hold. Those may fill it to 72%. So tools that leave `spans` unread can use up the room for everyone.
+- A measurement that has no room ends with `stopped`. Large ones first wait their turn for half of the room.
+- A line over 16 KiB that there's no room for gets `out_of_memory`, whatever its call. Only its `id` and `call` are read, so it gets that even if it's invalid or isn't JSON. If it's an `upload`, the upload in progress is dropped.

@@ -153,6 +153,8 @@ Measurements run concurrently, so their replies may be interleaved, and you can 
 | A connection | 10,000 handles, and 256 measurements in progress |
 | A condition | 1,000 parts, counting each use of a handle, each join and each corner of a zone |
 
+`STET_MEMORY` sets the server's memory limit, as in `STET_MEMORY=1G`, and there's a connection for each 8 MB of it. When memory is short, requests get `out_of_memory` and measurements end with `stopped`. With a limit of 500 MB or more, your connection and its handles carry on.
+
 An `after` adds one part to those of its `of`. `over`, `max_break` and `lasting` add none, and a measurement's time doesn't grow with their size. On the longest track, a condition like the example's takes under a second, and the most complex, such as `bouts` nested 999 deep, takes about a minute. Large measurements queue for the cores. Addresses take turns, but tools at one address share a queue, so several of those can hold up its other large ones for a minute or more.
 
 ## What's proved, and what's tested

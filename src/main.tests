@@ -1236,6 +1236,58 @@ test "a line that's too long closes the connection" with scenarios {
   })
 }
 
+// Pads a request with spaces before its last brace.
+fn padded(line: Str, size: Int) -> Text {
+  line[..line.size - 1] + " ".repeat(size - line.size) + "}"
+}
+
+test "a long line that there's no room for is refused under its id, and handles are kept"
+    with scenarios {
+  with_server(() => {
+    expect create("a", "still", `"speed":1`) == 1
+    runtime.simulate_memory_shortage(true)
+    line = padded(`{"call":"groups","id":7}`, each((16 << 10) + 1, 32 << 10, 1 << 20))
+    expect send_all("a", [line + each("", "\r"), release(1)]) == [
+      `{"id":7,"error":"out_of_memory","message":"the server is short of memory"}`,
+      `{"id":1,"done":{}}`,
+    ]
+  })
+}
+
+test "a line that there's no room for drops the upload in progress just if it's an upload"
+    with scenarios {
+  with_server(() => {
+    (line, outcome) =
+      each((piece("m1", 0, "[[9,0],[9,0]]"), "out_of_order"), (release(1), `"stored":true`))
+    _ = send("a", piece("m1", 0, "[null,null]"))
+    runtime.simulate_memory_shortage(true)
+    expect error_of(send("a", padded(line, 100_000))) == "out_of_memory"
+    runtime.simulate_memory_shortage(false)
+    expect send("a", piece("m1", 2, "[null,null]")).contains(outcome)
+  })
+}
+
+test "with room or without, a long line needs an id, and has the same limits" with scenarios {
+  with_server(() => {
+    runtime.simulate_memory_shortage(each(false, true))
+    expect error_of(send("a", padded(`{"call":"groups"}`, 100_000))) == "not_a_request"
+    expect error_of(send("b", padded(release(1), (1 << 20) + 1))) == "line_too_long"
+
+    expect not write_bytes("c", " ".repeat(each(32 << 10, (32 << 10) + 1)), 50s).is_closed()
+    expect write_bytes("c", "", 20s).is_closed()
+  })
+}
+
+test "results are sent while a long line is still arriving" with scenarios {
+  with_server(() => {
+    animals = upload_large_group()
+    lines = "{request(1, "still", `"speed":1`)}\n{measure(2, 1)}\n" + " ".repeat(40_000)
+    replies = write_bytes("a", lines, 1s).bytes().utf8_lossy().lines().map(line => Text(line))
+    expect_whole_stream(replies_to(2, replies), animals, inside: 1)
+    expect send("a", release(1)) == `{"id":1,"done":{}}`
+  })
+}
+
 test "a shutdown doesn't wait for an idle client" with scenarios {
   with_server(() => {
     _ = send("a", upload("m1", "[]"))

@@ -8,8 +8,9 @@ import runtime
 import serving
 import server/config
 
-// Data may fill 70%, so a full server can still work. What's left of the 75% is for small things.
-const work_percent = 73
+// Data may fill 70%, so a full server can still work. The other 3% is for what connections hold
+// without asking, which is talk.stet's `memory_per_connection`.
+const work_percent = 72
 
 const page_size = 4096
 
@@ -43,9 +44,14 @@ pub fn Share.resize(self, bytes: Size) { Shares.resize(@id, bytes) }
 // Returns true if that many more bytes of data fit.
 pub fn has_room(bytes: Int = 0) -> Bool { config.has_memory_for_growth(Shares.total() + bytes) }
 
+// For work that's over before any other task runs. Longer work has to `reserve` its room.
+pub fn has_room_for_work(bytes: Size) -> Bool {
+  not serving.lasts_past(work_percent, (Shares.total() + bytes).ceil_div(page_size))
+}
+
 // Returns room for work that will end, or none if it doesn't fit.
 pub fn reserve(bytes: Size) -> Share? {
-  if serving.lasts_past(work_percent, (Shares.total() + bytes).ceil_div(page_size)) { return none }
+  if not has_room_for_work(bytes) { return none }
   share = Share.new()
   share.resize(bytes)
   share

@@ -63,7 +63,7 @@ Call is Json {
 }
 
 pub data Request { id: Int, body: Body }
-pub type Body = call(Call) | invalid(why: Text, is_upload: Bool)
+pub type Body = call(Call) | invalid(why: Text, is_upload: Bool) | unread(is_upload: Bool)
 
 data ValidLine is Json { id: Int, call: format.Flat<Call> }
 data AnyLine is Json { id: Int }
@@ -78,3 +78,6 @@ pub fn parse(line: [u8]) -> Request? {
 
   Request { id: valid.id, body: :call(valid.call.value) }
 }
+
+// For a line that there was no room to parse. Returns none if it has no id.
+pub fn unread(skim: Skim) -> Request? { Request { id: try skim.id, body: :unread(skim.is_upload) } }

@@ -1,22 +1,36 @@
 // Handles one connection: it reads each line, and sends the replies.
 import net
+import runtime
 import tasks
 import server/listener
 import ./jobs
+import ./long_line { LongLine }
 import ./replies
-import ./requests
+import ./requests { Request }
 import ./session { Session }
 import ./streaming { Streams }
 
 const max_line_size = 1 << 20
 const probe_interval = 1s
 
-pub const options: listener.Options = listener.Options {
-  idle_timeout: forever,  // Handles end with their connection, so it has to outlast a long pause.
-  read_timeout: 60s,
-  shutdown_timeout: 10s,
-  files_per_connection: 0,
-  memory_per_connection: 4 * max_line_size,
+// A line of this size is read however little memory there is. A longer one comes in such parts.
+const short_line_size = 16 << 10
+
+// There's a connection for each this much of the memory limit.
+const limit_per_connection = 8 << 20
+
+pub fn options() -> listener.Options {
+  listener.Options {
+    max_connections: runtime.read(:memory_limit).map(limit => max(limit / limit_per_connection, 1)),
+    idle_timeout: forever,  // Handles end with their connection, so it has to outlast a long pause.
+    read_timeout: 60s,
+    shutdown_timeout: 10s,
+    files_per_connection: 0,
+
+    // All that's larger asks for its own room. The listener counts this much for each unfinished
+    // line, and closes those connections if it comes to an eighth of the memory.
+    memory_per_connection: 256 << 10,
+  }
 }
 
 pub fn handle_connection(edit connection: listener.Connection) {
@@ -28,18 +42,13 @@ pub fn handle_connection(edit connection: listener.Connection) {
 fn serve_requests(edit connection: listener.Connection) {
   var session = Session.new()
   loop {
-    send_results(edit connection)
-    line = connection.read_line_or(
-      max_line_size,
-      Streams.changes(),
-      () => Streams.has_output(),
-    ) catch :closed {
+    found = read_request(edit connection) catch :closed {
       return send_remaining_results(edit connection)
     }
 
     // A line that can't be answered under its own id closes the connection. The client may be
     // speaking some other protocol, or would take the answer for its running measurement's.
-    request = requests.parse(line else continue) else return connection.send(
+    request = take found else return connection.send(
       replies.goodbye("not_a_request", "a line must be a JSON object with a whole number as its id")
     )
     if Streams.is_open(request.id) {
@@ -50,17 +59,50 @@ fn serve_requests(edit connection: listener.Connection) {
   }
 }
 
-fn reply_to(edit session: Session, request: requests.Request) -> Text? {
-  // Nothing that was sent before an invalid upload is left for a later piece to continue.
-  claim if request.body is :invalid(_, is_upload) {
+// Returns none if the next line has no id.
+fn read_request(edit connection: listener.Connection) -> Request? {
+  line = read_short_line(edit connection) catch :too_long {
+    return read_long_request(edit connection)
+  }
+
+  requests.parse(line)
+}
+
+fn read_long_request(edit connection: listener.Connection) -> Request? {
+  var line = LongLine.new()
+  for _ in 0..max_line_size / short_line_size {
+    rest = read_short_line(edit connection) catch :too_long {
+      line.add(connection.read_exact(short_line_size))
+      continue
+    }
+
+    line.add(rest)
+    return line.into_request()
+  }
+
+  fail listener.EndReason.too_long
+}
+
+// Sends results while it waits. If the line is too long, none of it is consumed.
+fn read_short_line(edit connection: listener.Connection) -> List<u8> {
+  loop {
+    send_results(edit connection)
+    found = connection.read_line_or(short_line_size, Streams.changes(), () => Streams.has_output())
+    if take found is some(line) { return line }
+  }
+}
+
+// It takes the request, so that a large one isn't held while a slow client reads the reply.
+fn reply_to(edit session: Session, take request: Request) -> Text? {
+  // Nothing that was sent before an invalid or unread upload is left for a later piece to continue.
+  claim if (old request).body is :invalid(_, is_upload) | :unread(is_upload) {
     if is_upload { session.upload is none } else { identical(session, old session) }
   }
 
+  if request.body is :invalid(_, true) | :unread(true) { session.drop_upload() }
   match request.body {
-    :invalid(why, is_upload) => {
-      if is_upload { session.drop_upload() }
-      replies.invalid(request.id, why)
-    }
+    :invalid(why, _) => replies.invalid(request.id, why)
+    :unread(_) => replies.refused(request.id, :out_of_memory)
     :call(call) => session.answer(request.id, call) catch refusal {
       replies.refused(request.id, refusal)
     }

@@ -85,3 +85,15 @@ pub fn Client.create_circle(edit self) {
   @send(`"call":"circle","center":[0,0],"radius":5`)
   @expect_reply(`"handle":1`)
 }
+
+pub fn Client.with_circle(port: net.Port) -> Client {
+  var client = Client.new(port)
+  client.send(`"call":"circle","center":[0,0],"radius":1`)
+  client.expect_reply(`"handle":1`)
+  client
+}
+
+pub fn Client.expect_handle_kept(edit self) {
+  @send(`"call":"release","handle":1`)
+  @expect_reply(`"done"`)
+}

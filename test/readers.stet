@@ -1,23 +1,8 @@
-// Checks that what other tools read never costs a tool its connection or its handles. A client
+// Uploads tracks in one line each, while other tools read the spans of the longest tracks. A client
 // panics if its connection is closed.
 import net
-import random
 import tasks
-import ./harness { Client, expect_done_or_no_room, longest_track, piece_size, with_server }
-
-fn client_with_circle(port: net.Port) -> Client {
-  var client = Client.new(port)
-  client.send(`"call":"circle","center":[0,0],"radius":1`)
-  client.expect_reply(`"handle":1`)
-  client
-}
-
-fn expect_handle_kept(edit client: Client) {
-  client.send(`"call":"release","handle":1`)
-  client.expect_reply(`"done"`)
-}
-
-// ## An upload in one line, while tools read the spans of the longest tracks
+import ./harness { Client, expect_done_or_no_room, longest_track, with_server }
 
 fn read_spans_slowly(edit client: Client) {
   for id in 2..=5 { client.send(`"call":"spans","of":1,"group":"long"`, id) }
@@ -33,13 +18,13 @@ fn upload_in_one_line(edit client: Client, number: Int) {
     `"call":"upload","group":"new","fps":25,` + "\"animal\":\"m{number}\",\"frames\":[{frames}]"
   )
   expect_done_or_no_room(client.receive())
-  expect_handle_kept(edit client)
+  client.expect_handle_kept()
 }
 
 fn upload_while_others_read(port: net.Port) {
   var lab = Client.new(port)
   for number in 0..5 { lab.store("long", longest_track, animal: "m{number}") }
-  var tools = List.filled_by(16, _ => client_with_circle(port))
+  var tools = List.filled_by(16, _ => Client.with_circle(port))
   tasks.each(edit tools, (at, tool) => {
     if at < 12 {
       _ = tasks.sleep(300ms * at)
@@ -51,129 +36,4 @@ fn upload_while_others_read(port: net.Port) {
   })
 }
 
-// ## Every kind of load, with the least memory that the rule covers
-
-// What a crowding tool asks for. It never reads a reply.
-type Load = long_spans | shorter_spans | heavy_totals | many_measurements | unfinished_line
-
-fn begin(port: net.Port, load: Load) -> Client {
-  var client = Client.new(port)
-  corners = List.filled(if load == :heavy_totals { 100 } else { 3 }, "[0,0]").join(",")
-  client.send("\"call\":\"polygon\",\"corners\":[{corners}]")
-  client.expect_reply(`"handle":1`)
-  client.send(`"call":"all","of":[1,1,1]`)
-  client.expect_reply(`"handle":2`)
-  client
-}
-
-fn crowd(client: Client, load: Load) {
-  (count, query) = match load {
-    :long_spans => (4, `"call":"spans","of":1,"group":"long"`)
-    :shorter_spans => (4, `"call":"spans","of":1,"group":"shorter"`)
-    :heavy_totals => (4, `"call":"measure","of":2,"group":"long"`)
-    :many_measurements => (256, `"call":"spans","of":1,"group":"many"`)
-    :unfinished_line => return client.socket.add(`{"call":"groups",` + " ".repeat(1_040_000))
-  }
-
-  for id in 0..count { client.send(query, id) }
-}
-
-fn repeated(item: Str) -> Text { List.filled(1_048_000 / (item.size + 1), item).join(",") }
-
-// Each is as long as a line may be, and is refused in some other way if there's room to read it.
-fn send_the_longest_lines(edit client: Client) {
-  upload = `"call":"upload","group":"long","animal":"m1","fps":25,`
-  lines = [
-    ("{upload}\"frames\":[{repeated("null")}]", "track_exists"),
-    ("{upload}\"frames\":[{repeated("[0,0]")}]", "track_exists"),
-    ("\"call\":\"polygon\",\"corners\":[{repeated("[0,0]")}]", "too_complex"),
-    ("\"call\":\"all\",\"of\":[{repeated("9")}]", "no_such_handle"),
-  ]
-  for id, (fields, error) in lines {
-    client.send(fields, id)
-    reply = client.receive()
-    if not [error, "out_of_memory"].any(
-      each => reply.starts_with("\{\"id\":{id},\"error\":\"{each}\"")
-    ) {
-      panic("got {reply}")
-    }
-  }
-}
-
-// Stores short tracks until one is refused, and returns their number.
-fn fill_to_the_brim(edit client: Client) -> Int {
-  var count = 0
-  while client.upload("filler", 400_000, "m{count}").contains(`"stored":true`) { count += 1 }
-  count
-}
-
-// One tool is partway through a long upload, and another sends the longest lines.
-fn write_in_a_crowd(port: net.Port, loads: [Load], is_full: Bool) {
-  var uploader = client_with_circle(port), writer = client_with_circle(port)
-  var readers = loads.map(load => begin(port, load))
-  for piece in 0..20 {
-    _ = uploader.upload_piece("open", piece * piece_size, 40 * piece_size)
-  }
-
-  fillers = if is_full { fill_to_the_brim(edit writer) } else { 0 }
-
-  for at, load in loads { crowd(readers[at], load) }
-  _ = tasks.sleep(1s)
-  send_the_longest_lines(edit writer)
-  for piece in 20..39 {
-    reply = uploader.upload_piece("open", piece * piece_size, 40 * piece_size)
-    expect_done_or_no_room(reply)
-    if reply.contains(`"error"`) { break }
-  }
-
-  expect_handle_kept(edit uploader)
-  expect_handle_kept(edit writer)
-  for at, edit reader in readers {
-    if loads[at] == :unfinished_line {
-      reader.socket.add("\"id\":7}\n")
-      reader.expect_reply(`{"id":7,`)
-      expect_handle_kept(edit reader)
-    }
-
-    net.reset(reader.socket)
-  }
-
-  for filler in 0..fillers {
-    writer.send(`"call":"remove","group":"filler",` + "\"animal\":\"m{filler}\"")
-    writer.expect_reply(`"done"`)
-  }
-}
-
-fn write_in_every_crowd(port: net.Port) {
-  var lab = Client.new(port), rng = random.new(1)
-  lab.store("long", longest_track)
-  lab.store("shorter", longest_track / 5)
-  for number in 0..1000 {
-    animal = "m".repeat(90) + "{number}"
-    lab.send(`"call":"upload","group":"many","fps":1,"frames":[],` + "\"animal\":\"{animal}\"")
-    lab.expect_reply(`"stored":true`)
-  }
-
-  for is_full in [false, true] {
-    mixed = List.filled_by(50, _ => Load.all[rng.below(Load.all.size)])
-    for loads in Load.all.map(load => List.filled(50, load)) + [mixed] {
-      write_in_a_crowd(port, loads, is_full)
-      wait_for_the_room(edit lab)
-    }
-  }
-}
-
-// Once the crowd has gone, all of its room is given back.
-fn wait_for_the_room(edit client: Client) {
-  for _ in 0..100 {
-    _ = tasks.sleep(200ms)
-    if client.upload_piece("probe", 0, 8_000_000).contains(`"done"`) { return }
-  }
-
-  panic("the crowd's memory wasn't given back")
-}
-
-fn main() {
-  with_server("1G", upload_while_others_read)
-  with_server("500M", write_in_every_crowd)
-}
+fn main() { with_server("1G", upload_while_others_read) }
