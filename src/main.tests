@@ -1201,6 +1201,27 @@ test "a line that isn't a request closes the connection" with scenarios {
   })
 }
 
+// Sends a line that closes the connection as `not_a_request`, and returns the message.
+fn message_for(line: [u8]) -> Text {
+  reply = write_bytes("a", concat([line, "\n"]), 1s)
+  expect error_of(reply.bytes().utf8_lossy()) == "not_a_request" and reply.is_closed()
+  json.parse(reply.bytes()).at("message").text()
+}
+
+test "a NaN is pointed out as not being JSON" with scenarios {
+  with_server(() => {
+    line = `{"id":7,"call":"upload","group":"g","animal":"m","fps":1,"frames":[[0,0],[NaN,NaN]]}`
+    expect message_for(line) == "the line isn't valid JSON after 74 bytes, where it has: NaN,NaN]]}"
+  })
+}
+
+test "only a line that's JSON is asked for an id" with scenarios {
+  with_server(() => {
+    expect message_for(each(`{"call":"groups"}`, "[1]", `{"id":"one"}`, `{"id":1,"id":2}`))
+      == "a line must be a JSON object with a whole number as its id"
+  })
+}
+
 test "a request with a running measurement's id closes the connection" with scenarios {
   with_server(() => {
     _ = upload_large_group()
