@@ -1215,6 +1215,18 @@ test "a NaN is pointed out as not being JSON" with scenarios {
   })
 }
 
+// A control character or a Latin-1 letter is wrong anywhere in a line.
+test "wherever a line stops being JSON, the message says so, and where" with scenarios {
+  with_server(() => {
+    start = each("", " ".repeat(20_000)) + `{"call":"upload", "group":"g","frames":[[0,1]],"id":7}`
+    at = start.size - each(1..=54)
+    rest =
+      each<List<u8>>([], concat([[0x01], start.bytes[at..]]), concat([[0xe9], start.bytes[at..]]))
+    expect message_for(concat([start.bytes[..at], rest]))
+      .starts_with("the line isn't valid JSON after {at} bytes, where it ")
+  })
+}
+
 test "only a line that's JSON is asked for an id" with scenarios {
   with_server(() => {
     expect message_for(each(`{"call":"groups"}`, "[1]", `{"id":"one"}`, `{"id":1,"id":2}`))
