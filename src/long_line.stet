@@ -20,8 +20,7 @@ pub fn LongLine.add(edit self, part: [u8]) {
   @share.resize(held_bytes_per_byte * @bytes.size)
 }
 
-// Returns none if the line has no id.
-pub fn LongLine.into_request(take self) -> Request? {
+pub fn LongLine.into_request(take self) -> Request {
   @skim_unless_room(parsed_bytes_per_byte * @bytes.size)
   if @skim is some(skim) { requests.unread(skim) } else { requests.parse(@bytes) }
 }

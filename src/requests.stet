@@ -68,16 +68,34 @@ pub type Body = call(Call) | invalid(why: Text, is_upload: Bool) | unread(is_upl
 data ValidLine is Json { id: Int, call: format.Flat<Call> }
 data AnyLine is Json { id: Int }
 
-// Returns none if the line doesn't even have an id.
-pub fn parse(line: [u8]) -> Request? {
+// The line isn't JSON, or doesn't even have an id.
+pub data NotARequest { why: Text }
+
+const needs_id = "a line must be a JSON object with a whole number as its id"
+
+pub fn parse(line: [u8]) -> Request {
   // An unknown field is an error, since skipping a misspelled one would measure the wrong thing.
   valid = json.decode_strict<ValidLine>(line) catch e {
-    AnyLine { id } = json.decode<AnyLine>(line) catch _ { return none }
+    AnyLine { id } = json.decode<AnyLine>(line) catch flaw {
+      fail NotARequest {
+        why: if flaw.cause == :not_json { not_json(line, flaw) } else { needs_id },
+      }
+    }
+
     return Request { id, body: :invalid(e.public_message(), Skim.of(line).is_upload) }
   }
 
   Request { id: valid.id, body: :call(valid.call.value) }
 }
 
-// For a line that there was no room to parse. Returns none if it has no id.
-pub fn unread(skim: Skim) -> Request? { Request { id: try skim.id, body: :unread(skim.is_upload) } }
+// The library's own message would advise a null for each NaN, but a position can't hold one.
+fn not_json(line: [u8], flaw: json.Error) -> Text {
+  at = flaw.offset else line.find_invalid_utf8() else line.size
+  found = if at < line.size { "has: {line[at..].first_items(20).utf8_lossy()}" } else { "ends" }
+  "the line isn't valid JSON after {at} bytes, where it {found}"
+}
+
+// For a line that there was no room to parse.
+pub fn unread(skim: Skim) -> Request {
+  Request { id: skim.id else fail NotARequest { why: needs_id }, body: :unread(skim.is_upload) }
+}

@@ -6,7 +6,7 @@ import server/listener
 import ./jobs
 import ./long_line { LongLine }
 import ./replies
-import ./requests { Request }
+import ./requests { NotARequest, Request }
 import ./session { Session }
 import ./streaming { Streams }
 
@@ -42,15 +42,16 @@ pub fn handle_connection(edit connection: listener.Connection) {
 fn serve_requests(edit connection: listener.Connection) {
   var session = Session.new()
   loop {
-    found = read_request(edit connection) catch :closed {
-      return send_remaining_results(edit connection)
-    }
-
     // A line that can't be answered under its own id closes the connection. The client may be
     // speaking some other protocol, or would take the answer for its running measurement's.
-    request = take found else return connection.send(
-      replies.goodbye("not_a_request", "a line must be a JSON object with a whole number as its id")
-    )
+    request = read_request(edit connection) catch e {
+      return match e {
+        NotARequest(line) => connection.send(replies.goodbye("not_a_request", line.why))
+        listener.EndReason(:closed) => send_remaining_results(edit connection)
+        listener.EndReason(reason) => fail reason
+      }
+    }
+
     if Streams.is_open(request.id) {
       return connection.send(replies.goodbye("id_in_use", "a running measurement has that id"))
     }
@@ -59,8 +60,7 @@ fn serve_requests(edit connection: listener.Connection) {
   }
 }
 
-// Returns none if the next line has no id.
-fn read_request(edit connection: listener.Connection) -> Request? {
+fn read_request(edit connection: listener.Connection) -> Request {
   line = read_short_line(edit connection) catch :too_long {
     return read_long_request(edit connection)
   }
@@ -68,7 +68,7 @@ fn read_request(edit connection: listener.Connection) -> Request? {
   requests.parse(line)
 }
 
-fn read_long_request(edit connection: listener.Connection) -> Request? {
+fn read_long_request(edit connection: listener.Connection) -> Request {
   var line = LongLine.new()
   for _ in 0..max_line_size / short_line_size {
     rest = read_short_line(edit connection) catch :too_long {
