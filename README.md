@@ -191,11 +191,11 @@ The proofs begin at a request that has been parsed, and end at the values in a r
 
 **Tracks**
 
-- A piece continues an upload only if it has the same names and rate, and starts where the last piece ended. An `invalid` upload leaves nothing to continue, and any other invalid call changes nothing. Telling those two apart is only tested.
+- A piece continues an upload only if it has the same names and rate, and starts where the last piece ended. An `invalid` upload leaves nothing to continue, and any other invalid call leaves the upload and the handles alone. Telling those two apart is only tested.
 - Only a complete upload is stored. The stored track has the names, the rate and the frames of the pieces that were taken, rounded to three decimal places.
 - A group holds each animal once, in order of name. A track is added just if its name is free and there's room, and adding or removing one leaves every other as it was. Only `remove` removes one.
 - These are proved of one request at a time. That tools which race each see a whole change is only tested, and so are the replies to `groups` and `tracks`.
 
 **Checked as the server runs:** the ranges of a request's fields, the room in memory, and any arithmetic that the compiler couldn't show to be safe.
 
-**Only tested,** besides the above, are reading and writing JSON, most refusals, how long measurements take, and how connections end. A slow model, with its own geometry, is compared with the code on generated tracks in the plane, with polygons and at rates such as 29.97, and for freezing and `after`, on every track of seven frames between two spots. The real server runs on a simulated network, where what `measure` and `spans` send is compared with that model too. Both ways of scoring freezing on a jittery ten-minute track, cancels, racing uploads, slow readers and a release in the middle of a stream are tested there. Scripts try the built server with the longest track, the largest `over`, `max_break` and `lasting`, many clients, tools that compete for too little memory, and tools that leave in the middle of a measurement.
+**Only tested,** besides the above, are reading and writing JSON, most refusals, how long measurements take, how connections end, and that one outlasts a shortage of memory. A slow model, with its own geometry, is compared with the code on generated tracks in the plane, with polygons and at rates such as 29.97, and for freezing and `after`, on every track of seven frames between two spots. The real server runs on a simulated network, where what `measure` and `spans` send is compared with that model too. The three recipes for freezing are read from this page and tried there, with generated dropouts, zones and time bins. Cancels, racing uploads, slow readers and a release in the middle of a stream are tested there too. Scripts try the built server with the longest track, the largest `over`, `max_break` and `lasting`, many clients, tools that compete for too little memory, the longest lines amid crowds of readers, and tools that leave in the middle of a measurement.
