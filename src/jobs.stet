@@ -155,8 +155,9 @@ fn post_spans(id: Int, condition: Condition, track: Track) {
       and page.end == track.frames.size
   }
 
-  // Freezing copies the verdicts, and from then on the runtime counts them.
   _room = reserve(page_bytes)
+
+  // `Frozen.of` needs room for a second list, and from then on the runtime counts the verdicts.
   bytes = max(condition.peak_lists(), 2) * track.frames.size
   verdicts = compute(bytes, () => Frozen.of(condition.judge(track)))
   var start: Size = 0

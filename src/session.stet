@@ -142,8 +142,8 @@ fn Session.job(self, id: Int, report: Report, query: Query) -> Job {
   }
 }
 
-// For a piece that couldn't be read. It may have begun another recording, whose later pieces would
-// then be taken for the rest of this one.
+// For a piece that's invalid or unread. It may have begun another recording, whose later pieces
+// would then be taken for the rest of this one.
 pub fn Session.drop_upload(edit self) {
   claim @upload is none and identical(@handles, old @handles)
 

@@ -16,7 +16,7 @@ const probe_interval = 1s
 // A line of this size is read however little memory there is. A longer one comes in such parts.
 const short_line_size = 16 << 10
 
-// There's a connection for each this much of the memory limit.
+// The memory limit divided by this is the most connections.
 const limit_per_connection = 8 << 20
 
 pub fn options() -> listener.Options {
