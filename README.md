@@ -83,7 +83,7 @@ Each result's `seconds` is the time frozen after all of that animal's touches. B
 
 ## The protocol
 
-Each request and each reply is a line of JSON. A request has a whole-number `id` of your choosing, a `call` and that call's fields. It ends with one reply that has its `id` and either `done`, or an `error` and a `message`. The error is `invalid` for a missing, unknown or out-of-range field, and src/refusal.stet lists the others. A line that isn't valid JSON gets `not_a_request`, with a message that says where, and closes the connection. If you close your sending side while a measurement runs, a reply may begin with spaces: the server sends one for each second of waiting, to see that you're still there.
+Each request and each reply is a line of JSON. A request has a whole-number `id` of your choosing, a `call` and that call's fields. It ends with one reply that has its `id` and either `done`, or an `error` and a `message`. The error is `invalid` for a missing, unknown or out-of-range field, and src/refusal.stet lists the others. A line that isn't valid JSON gets `not_a_request`, with a message that says where, and closes the connection. So does a line with no `id`. One that's too long, or has a running measurement's `id`, also gets an error with no `id`, and closes it. If you close your sending side while a measurement runs, a reply may begin with spaces: the server sends one for each second of waiting, to see that you're still there.
 
 Lengths are in millimeters and times in seconds, and every number is rounded to three decimal places. A position is `[x, y]`. Frames count from 0, and frame n is at n / fps seconds.
 
@@ -94,11 +94,11 @@ Lengths are in millimeters and times in seconds, and every number is rounded to 
 | `upload` | `group`, `animal`, `fps`, `frames` | Stores a track. Each frame is a position, or `null` where tracking was lost. |
 | `groups` | | Lists the groups. |
 | `tracks` | `group` | Lists a group's animals, with their `fps` and numbers of `frames`. |
-| `remove` | `group`, `animal` | Removes a track. |
+| `remove` | `group`, `animal` | Removes a track. To replace one, remove it first. |
 
 Send `null` for the whole of a lost frame, as in `[[0,0],null]`. `[null,null]` is `invalid`, and `[NaN,NaN]` isn't JSON at all.
 
-Send a long track as several `upload` calls, in order. Give each the whole track's `frame_count`, and the number of its own first frame as `start`. The track is `stored` when its last frame arrives. Any `upload` that's `invalid` drops the connection's upload in progress, whatever its `start`, and later pieces get `out_of_order` until one starts at frame 0. Other invalid calls leave the upload alone.
+Send a long track as several `upload` calls, in order. Give each the whole track's `frame_count`, and the number of its own first frame as `start`. The track is `stored` when its last frame arrives. Any `upload` that gets `invalid` or `out_of_memory` drops the connection's upload in progress, whatever its `start`, and later pieces get `out_of_order` until one starts at frame 0. Other invalid calls leave the upload alone.
 
 ### Handles
 
