@@ -45,6 +45,26 @@ test "a track is uploaded once" with scenarios {
   })
 }
 
+test "a name may have 100 bytes, however few letters that is" with scenarios {
+  with_server(() => {
+    name = "é".repeat(50)
+    expect send("a", upload(name, "[]")).contains(`"stored":true`)
+    expect error_of(send("a", upload(name + "a", "[]"))) == "invalid"
+  })
+}
+
+test "a rate is rounded to three decimal places, and is at least 0.001" with scenarios {
+  with_server(() => {
+    upload_walk("0 ".repeat(60), fps: 0.016667)
+    expect send("a", request(2, "tracks", `"group":"control"`))
+      == `{"id":2,"done":{"tracks":[{"animal":"m1","fps":0.017,"frames":60}]}}`
+    expect_totals(create_probe(), `"seconds":3529.412,`)
+
+    slower = `"group":"control","animal":"m2","fps":0.0009,"frames":[]`
+    expect error_of(send("a", request(1, "upload", slower))) == "invalid"
+  })
+}
+
 test "of tools that upload the same animal at once, just one succeeds" with scenarios {
   with_server(() => {
     replies =
@@ -85,6 +105,27 @@ test "a piece that doesn't fit is refused, and the upload can go on" with scenar
 test "starting another track abandons an unfinished one" with scenarios {
   with_server(() => {
     _ = send_all("a", [piece("m1", 0, "[null,null]"), piece("m2", 0, "[null,null]")])
+    expect error_of(send("a", piece("m1", 2, "[null,null]"))) == "out_of_order"
+  })
+}
+
+test "a first piece with too many frames still abandons the unfinished track" with scenarios {
+  with_server(() => {
+    expect error_of(send("a", piece("m1", 0, "[null,null]"))) is none
+    expect error_of(send("a", piece("m1", 0, "[null,null,null,null,null]"))) == "too_many_frames"
+    expect error_of(send("a", piece("m1", 2, "[null,null]"))) == "out_of_order"
+  })
+}
+
+test "a name that's taken is refused at the last piece, and that upload is dropped" with scenarios {
+  with_server(() => {
+    _ = send_all("a", [upload("m1", "[[0,0]]"), upload("m2", "[[0,0],null,[5,0]]")])
+    expect send("a", piece("m1", 0, "[null,null]")) == `{"id":1,"done":{"frames":2,"stored":false}}`
+    expect error_of(send("a", piece("m1", 2, "[null,null]"))) == "track_exists"
+    expect send("a", request(2, "tracks", `"group":"control"`))
+      .contains(`{"animal":"m1","fps":1.000,"frames":1}`)
+
+    expect error_of(send("a", remove("m1"))) is none
     expect error_of(send("a", piece("m1", 2, "[null,null]"))) == "out_of_order"
   })
 }
@@ -408,6 +449,21 @@ test "spans cover each track" with scenarios {
       `{"id":2,"result":{"animal":"m2","spans":[],"more":false}}`,
       `{"id":2,"done":{"animals":2}}`,
     ]
+  })
+}
+
+test "spans can name one animal" with scenarios {
+  with_server(() => {
+    _ = send_all("a", [upload("m1", "[[0,0]]"), upload("m2", "[[0,0],null,[5,0]]")])
+    expect create_probe() == 1
+    query = `"of":1,"group":"control","animal":`
+    expect send_all("a", [request(2, "spans", query + `"m2"`)]) == [
+      `{"id":2,"result":{"animal":"m2","spans":[{"start":0,"end":1,"verdict":"inside"},`
+        + `{"start":1,"end":2,"verdict":"unknown"},{"start":2,"end":3,"verdict":"outside"}],`
+        + `"more":false}}`,
+      `{"id":2,"done":{"animals":1}}`,
+    ]
+    expect error_of(send("a", request(2, "spans", query + `"m3"`))) == "no_such_animal"
   })
 }
 
@@ -782,6 +838,14 @@ test "after a window" with scenarios {
     upload_walk("5 5 5 5 5 5")
     expect create("a", "window", `"from":1,"to":2`) == 1
     expect draw(create("a", "after", `"of":1,"lasting":2`)) == ".###.."
+  })
+}
+
+test "a lost frame leaves the time after it unknown, even for a window" with scenarios {
+  with_server(() => {
+    upload_walk("5 5 5 5 5 5 - 5 5 5")
+    expect create("a", "window", `"from":1,"to":2`) == 1
+    expect draw(create("a", "after", `"of":1,"lasting":2`)) == ".###..???."
   })
 }
 

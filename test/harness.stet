@@ -44,6 +44,12 @@ pub fn Client.expect_reply(edit self, part: Str) {
   if not reply.contains(part) { panic("expected {part} in {reply}") }
 }
 
+pub fn Client.expect_closed(edit self) {
+  if @socket.next_line(edit @lines) {
+    panic("expected the end, and got {@lines.line().utf8_lossy()}")
+  }
+}
+
 pub fn expect_done_or_no_room(reply: Str) {
   if not (reply.contains(`"done"`) or reply.contains(`"out_of_memory"`)) { panic("got {reply}") }
 }
