@@ -4,35 +4,14 @@ import random
 import runtime
 import tasks
 import server/scenarios { checkpoint, close, send_sigterm, wait, write_bytes }
+import ./scenes/client {
+  cancel, create, draw, error_of, expect_totals, expect_whole_stream, measure, release, remove,
+  replies_to, request, send, send_all, send_unread, upload, upload_large_group,
+}
 import ./model { Question, Rate, Recording, Shape, Spot, Time }
 
-fn with_server(scenario: fn()) {
+pub fn with_server(scenario: fn()) {
   scenarios.run(main, settings: ["--listen", "127.0.0.1:8090"], scenario)
-}
-
-// Sends lines together on the named connection, and returns the lines that come back.
-fn send_all(connection: Str, lines: [Text]) -> List<Text> {
-  text = lines.map(line => line + "\n").join("")
-  write_bytes(connection, text, 1s).bytes().utf8_lossy().lines().map(line => Text(line))
-}
-
-// Sends a request that has one reply, and returns that.
-fn send(connection: Str, line: Str) -> Text {
-  [reply] = send_all(connection, [line]) else panic("expected one reply to {line}")
-  reply
-}
-
-fn error_of(reply: Str) -> Text? {
-  json.parse(reply).at("error").opt_text().map(word => Text(word))
-}
-
-fn request(id: Int, call: Str, fields: Str) -> Text {
-  "\{\"id\":{id},\"call\":\"{call}\",{fields}}"
-}
-
-// A request to upload a track of one frame a second to the group "control".
-fn upload(animal: Str, frames: Str) -> Text {
-  request(1, "upload", `"group":"control","fps":1,` + "\"animal\":\"{animal}\",\"frames\":{frames}")
 }
 
 // ## Tracks
@@ -58,7 +37,7 @@ test "a rate is rounded to three decimal places, and is at least 0.001" with sce
     upload_walk("0 ".repeat(60), fps: 0.016667)
     expect send("a", request(2, "tracks", `"group":"control"`))
       == `{"id":2,"done":{"tracks":[{"animal":"m1","fps":0.017,"frames":60}]}}`
-    expect_totals(create_probe(), `"seconds":3529.412,`)
+    expect_totals("a", create_probe("a"), `"seconds":3529.412,`)
 
     slower = `"group":"control","animal":"m2","fps":0.0009,"frames":[]`
     expect error_of(send("a", request(1, "upload", slower))) == "invalid"
@@ -139,7 +118,7 @@ test "an invalid first piece drops the upload, so two recordings aren't joined" 
 
     expect error_of(send("a", piece("m1", 0, "[[9,0],null]"))) is none
     expect send("a", piece("m1", 2, "[[9,0],[9,0]]")).contains(`"stored":true`)
-    expect draw(create("a", "circle", `"center":[9,0],"radius":1`)) == "#?##"
+    expect draw("a", create("a", "circle", `"center":[9,0],"radius":1`)) == "#?##"
   })
 }
 
@@ -216,10 +195,6 @@ test "an upload that runs out of memory is dropped, and its connection carries o
   })
 }
 
-fn remove(animal: Str) -> Text {
-  request(1, "remove", `"group":"control",` + "\"animal\":\"{animal}\"")
-}
-
 test "every connection sees the tracks, in order of name, until they're removed" with scenarios {
   with_server(() => {
     list_groups = `{"id":2,"call":"groups"}`
@@ -240,13 +215,6 @@ test "every connection sees the tracks, in order of name, until they're removed"
 }
 
 // ## Handles
-
-// Makes a condition, and returns its handle.
-fn create(connection: Str, call: Str, fields: Str) -> Int {
-  json.parse(send(connection, request(1, call, fields))).at("done").at("handle").int()
-}
-
-fn release(handle: Int) -> Text { request(1, "release", "\"handle\":{handle}") }
 
 test "a handle belongs to its connection, until it's released" with scenarios {
   with_server(() => {
@@ -279,42 +247,6 @@ test "a condition that makes no sense is refused" with scenarios {
 }
 
 // ## Measurements
-
-fn measure(id: Int, handle: Int) -> Text {
-  request(id, "measure", "\"of\":{handle}," + `"group":"control"`)
-}
-
-// Uploads enough animals that their results can't all be sent unless the client reads.
-fn upload_large_group() -> List<Text> {
-  animals = List.filled_by(900, number => "{"m".repeat(90)}{number.zero_pad(3)}")
-  for batch in animals.chunks(300) {
-    _ = send_all("lab", batch.map(name => upload(name, "[[0,0],[0,0]]")))
-  }
-
-  animals
-}
-
-// Sends lines, and leaves the replies unread.
-fn send_unread(connection: Str, lines: [Text]) {
-  _ = write_bytes(connection, lines.map(line => line + "\n").join(""), 0s)
-  wait(1s)
-}
-
-fn replies_to(id: Int, replies: [Text]) -> List<Text> {
-  replies.filter(reply => reply.starts_with("\{\"id\":{id},"))
-}
-
-// Expects a result for each animal, in order, and then the end.
-fn expect_whole_stream(replies: [Text], animals: [Text], inside: Int) {
-  expect replies.size == animals.size + 1
-  for at, animal in animals {
-    reply = json.parse(replies[at])
-    expect reply.at("result").at("animal").text() == animal
-    expect reply.at("result").at("inside").int() == inside
-  }
-
-  expect json.parse(replies[animals.size]).at("done").at("animals").int() == animals.size
-}
 
 test "still while near the wall, for a group" with scenarios {
   with_server(() => {
@@ -378,7 +310,7 @@ test "measurements run together, undisturbed by releases and by other tools" wit
 test "a stream to a slow reader holds up nobody, and keeps the tracks it began with"
     with scenarios {
   with_server(() => {
-    animals = upload_large_group()
+    animals = upload_large_group("lab")
     send_unread("a", [request(1, "still", `"speed":1`), measure(2, 1), release(1)])
     expect error_of(send("lab", remove(animals[899]))) is none
     expect error_of(send("lab", upload("newcomer", "[]"))) is none
@@ -389,7 +321,7 @@ test "a stream to a slow reader holds up nobody, and keeps the tracks it began w
 test "a stream that's under way outlasts its handle, and the replacement of its tracks"
     with scenarios {
   with_server(() => {
-    animals = upload_large_group()
+    animals = upload_large_group("lab")
 
     // One stream alone would fit in the buffers, and end before the release is read.
     ids = [2, 3, 4]
@@ -455,7 +387,7 @@ test "spans cover each track" with scenarios {
 test "spans can name one animal" with scenarios {
   with_server(() => {
     _ = send_all("a", [upload("m1", "[[0,0]]"), upload("m2", "[[0,0],null,[5,0]]")])
-    expect create_probe() == 1
+    expect create_probe("a") == 1
     query = `"of":1,"group":"control","animal":`
     expect send_all("a", [request(2, "spans", query + `"m2"`)]) == [
       `{"id":2,"result":{"animal":"m2","spans":[{"start":0,"end":1,"verdict":"inside"},`
@@ -467,37 +399,20 @@ test "spans can name one animal" with scenarios {
   })
 }
 
-// Draws an animal's frames, with # for inside, a dot for outside and ? for unknown.
-fn draw(handle: Int, animal_at: Int = 0) -> Text {
-  replies = send_all("a", [request(2, "spans", "\"of\":{handle}," + `"group":"control"`)])
-  var drawing = ""
-  for span in json.parse(replies[animal_at]).at("result").at("spans").items() {
-    mark = match span.at("verdict").text() {
-      "inside" => "#"
-      "outside" => "."
-      else => "?"
-    }
-
-    drawing.add(mark.repeat(span.at("end").int() - span.at("start").int()))
-  }
-
-  drawing
-}
-
 test "each call makes the condition that it names" with scenarios {
   with_server(() => {
     _ = send("a", upload("m1", "[[0,0],[0,0],[2,0],[4,0],[4,0],null,[4,0],[4,0],[6,0]]"))
-    expect draw(create("a", "circle", `"center":[3,0],"radius":1`)) == "..###?##."
-    expect draw(create("a", "moving", `"speed":2`)) == "?.##.??.#"
-    expect draw(create("a", "still", `"speed":2`)) == "?#..#??#."
-    expect draw(create("a", "rectangle", `"from":[6,5],"to":[1,-5]`)) == "..###?###"
-    expect draw(create("a", "polygon", `"corners":[[-1,1],[-1,-1],[3,0]]`)) == "###..?..."
-    expect draw(create("a", "window", `"from":0.5,"to":3`)) == ".##..?..."
-    expect draw(create("a", "near_wall", `"of":4,"within":1.5`)) == "###..?..#"
-    expect draw(create("a", "bouts", `"of":2,"at_least":2`)) == "?.##.??.."
-    expect draw(create("a", "not", `"of":1`)) == "##...?..#"
-    expect draw(create("a", "all", `"of":[1,2,6]`)) == "..#..?..."
-    expect draw(create("a", "any", `"of":[2,6]`)) == "?###.??.#"
+    expect draw("a", create("a", "circle", `"center":[3,0],"radius":1`)) == "..###?##."
+    expect draw("a", create("a", "moving", `"speed":2`)) == "?.##.??.#"
+    expect draw("a", create("a", "still", `"speed":2`)) == "?#..#??#."
+    expect draw("a", create("a", "rectangle", `"from":[6,5],"to":[1,-5]`)) == "..###?###"
+    expect draw("a", create("a", "polygon", `"corners":[[-1,1],[-1,-1],[3,0]]`)) == "###..?..."
+    expect draw("a", create("a", "window", `"from":0.5,"to":3`)) == ".##..?..."
+    expect draw("a", create("a", "near_wall", `"of":4,"within":1.5`)) == "###..?..#"
+    expect draw("a", create("a", "bouts", `"of":2,"at_least":2`)) == "?.##.??.."
+    expect draw("a", create("a", "not", `"of":1`)) == "##...?..#"
+    expect draw("a", create("a", "all", `"of":[1,2,6]`)) == "..#..?..."
+    expect draw("a", create("a", "any", `"of":[2,6]`)) == "?###.??.#"
   })
 }
 
@@ -525,11 +440,9 @@ test "many spans come in pages" with scenarios {
   })
 }
 
-fn cancel(measurement: Int) -> Text { request(1, "cancel", "\"measurement\":{measurement}") }
-
 test "a canceled measurement ends early, leaves the others alone and frees its id" with scenarios {
   with_server(() => {
-    animals = upload_large_group()
+    animals = upload_large_group("lab")
     send_unread("a", [request(1, "still", `"speed":1`), measure(2, 1), measure(3, 1)])
     replies = send_all("a", [cancel(2)])
     canceled = replies_to(2, replies)
@@ -580,7 +493,7 @@ test "a measurement that has no room is stopped, and its connection carries on" 
 
 test "a connection may have 256 measurements in progress" with scenarios {
   with_server(() => {
-    _ = upload_large_group()
+    _ = upload_large_group("lab")
     expect create("a", "still", `"speed":1`) == 1
     ids = List.filled_by(257, at => at + 2)
     replies = send_all("a", ids.map(id => measure(id, 1)) + ids.map(id => cancel(id)))
@@ -598,16 +511,13 @@ fn upload_walk(xs: Str, fps: F64 = 1.0, animal: Str = "m1") {
   expect send("a", request(1, "upload", fields)).contains(`"stored":true`)
 }
 
-fn expect_totals(handle: Int, totals: Str, animal_at: Int = 0) {
-  expect send_all("a", [measure(2, handle)])[animal_at].contains(totals)
-}
-
 test "a speed over a span sees through jitter" with scenarios {
   with_server(() => {
     upload_walk("0 1 0 1 0 1")
-    expect draw(create("a", "still", `"speed":1`)) == "?....."
-    expect draw(create("a", "still", `"speed":1,"over":2`)) == "?####?"
+    expect draw("a", create("a", "still", `"speed":1`)) == "?....."
+    expect draw("a", create("a", "still", `"speed":1,"over":2`)) == "?####?"
     expect_totals(
+      "a",
       2,
       `"seconds":4.000,"distance":4.000,"visits":1,"longest_visit":4.000,"first_visit_at":1.000`,
     )
@@ -617,31 +527,31 @@ test "a speed over a span sees through jitter" with scenarios {
 test "a span is the nearest number of steps, and at least one" with scenarios {
   with_server(() => {
     upload_walk("0 0 0 0 3 6 9", fps: 2.0)
-    expect draw(create("a", "still", `"speed":2,"over":1.25`)) == "??#...?"
-    expect draw(create("a", "still", `"speed":2,"over":1.249`)) == "?##...?"
-    expect draw(create("a", "still", `"speed":2,"over":1.2496`)) == "??#...?"
-    expect draw(create("a", "still", `"speed":2,"over":0`)) == "?###..."
-    expect draw(create("a", "moving", `"speed":2,"over":1.25`)) == "??.###?"
-    expect_totals(5, `"seconds":1.500,"distance":6.000,`)
+    expect draw("a", create("a", "still", `"speed":2,"over":1.25`)) == "??#...?"
+    expect draw("a", create("a", "still", `"speed":2,"over":1.249`)) == "?##...?"
+    expect draw("a", create("a", "still", `"speed":2,"over":1.2496`)) == "??#...?"
+    expect draw("a", create("a", "still", `"speed":2,"over":0`)) == "?###..."
+    expect draw("a", create("a", "moving", `"speed":2,"over":1.25`)) == "??.###?"
+    expect_totals("a", 5, `"seconds":1.500,"distance":6.000,`)
   })
 }
 
 test "only a frame and the ends of its span have to be tracked" with scenarios {
   with_server(() => {
     upload_walk("0 0 0 0 - 0 0 0 0 0")
-    expect draw(create("a", "still", `"speed":1,"over":4`)) == "???#?#?#??"
-    expect_totals(1, `"seconds":3.000,"distance":0.000,"visits":1,"longest_visit":1.000,`)
-    expect draw(create("a", "still", `"speed":1,"over":10000000`)) == "??????????"
+    expect draw("a", create("a", "still", `"speed":1,"over":4`)) == "???#?#?#??"
+    expect_totals("a", 1, `"seconds":3.000,"distance":0.000,"visits":1,"longest_visit":1.000,`)
+    expect draw("a", create("a", "still", `"speed":1,"over":10000000`)) == "??????????"
   })
 }
 
 test "a bout survives a break that lasts at most `max_break`" with scenarios {
   with_server(() => {
     upload_walk("0 0 0 5 5 5 10 15 15")
-    expect draw(create("a", "still", `"speed":1`)) == "?##.##..#"
-    expect draw(create("a", "bouts", `"of":1,"at_least":5,"max_break":1`)) == "?#####..."
-    expect_totals(2, `"seconds":5.000,"distance":5.000,"visits":1,"longest_visit":5.000,`)
-    expect draw(create("a", "bouts", `"of":1,"at_least":5,"max_break":0.999`)) == "?........"
+    expect draw("a", create("a", "still", `"speed":1`)) == "?##.##..#"
+    expect draw("a", create("a", "bouts", `"of":1,"at_least":5,"max_break":1`)) == "?#####..."
+    expect_totals("a", 2, `"seconds":5.000,"distance":5.000,"visits":1,"longest_visit":5.000,`)
+    expect draw("a", create("a", "bouts", `"of":1,"at_least":5,"max_break":0.999`)) == "?........"
   })
 }
 
@@ -649,9 +559,9 @@ test "a lost frame doesn't end the longest bout, unless the handle is combined w
     with scenarios {
   with_server(() => {
     upload_walk("0 0 0 - 7 7 7")
-    expect draw(create("a", "still", `"speed":1`)) == "?##??##"
-    expect draw(create("a", "bouts", `"of":1,"at_least":2,"max_break":2`)) == "?##?###"
-    expect_totals(2, `"seconds":5.000,"distance":0.000,"visits":1,"longest_visit":5.000,`)
+    expect draw("a", create("a", "still", `"speed":1`)) == "?##??##"
+    expect draw("a", create("a", "bouts", `"of":1,"at_least":2,"max_break":2`)) == "?##?###"
+    expect_totals("a", 2, `"seconds":5.000,"distance":0.000,"visits":1,"longest_visit":5.000,`)
 
     expect create("a", "window", `"from":0,"to":10`) == 3
     expect create("a", "not", `"of":2`) == 4
@@ -666,8 +576,8 @@ test "a lost frame doesn't end the longest bout, unless the handle is combined w
     ]
     for (call, fields, longest) in cases {
       handle = create("a", call, fields)
-      expect draw(handle) == "?##?###"
-      expect_totals(handle, "\"longest_visit\":{longest}.000,")
+      expect draw("a", handle) == "?##?###"
+      expect_totals("a", handle, "\"longest_visit\":{longest}.000,")
     }
   })
 }
@@ -676,8 +586,8 @@ test "the longest visit to a zone goes on from one of its bouts to the next" wit
   with_server(() => {
     upload_walk("0 0 - - 0 0")
     expect create("a", "circle", `"center":[0,0],"radius":1`) == 1
-    expect draw(create("a", "bouts", `"of":1,"at_least":2,"max_break":1`)) == "##??##"
-    expect_totals(2, `"longest_visit":4.000,`)
+    expect draw("a", create("a", "bouts", `"of":1,"at_least":2,"max_break":1`)) == "##??##"
+    expect_totals("a", 2, `"longest_visit":4.000,`)
   })
 }
 
@@ -685,19 +595,19 @@ test "a gap that's longer than `max_break` may or may not have been a break" wit
   with_server(() => {
     upload_walk("0 0 0 - 7 7 7")
     expect create("a", "still", `"speed":1`) == 1
-    expect draw(create("a", "bouts", `"of":1,"at_least":2,"max_break":1`)) == "?##??##"
-    expect_totals(2, `"seconds":4.000,"distance":0.000,"visits":1,"longest_visit":2.000,`)
-    expect draw(create("a", "bouts", `"of":1,"at_least":3,"max_break":1`)) == "???????"
+    expect draw("a", create("a", "bouts", `"of":1,"at_least":2,"max_break":1`)) == "?##??##"
+    expect_totals("a", 2, `"seconds":4.000,"distance":0.000,"visits":1,"longest_visit":2.000,`)
+    expect draw("a", create("a", "bouts", `"of":1,"at_least":3,"max_break":1`)) == "???????"
   })
 }
 
 test "a frame outside a zone is unknown if it lies in a possible bout only" with scenarios {
   with_server(() => {
     upload_walk("0 0 9 - 9 9 0 9")
-    expect draw(create("a", "circle", `"center":[0,0],"radius":1`)) == "##.?..#."
-    expect draw(create("a", "bouts", `"of":1,"at_least":2,"max_break":1`)) == "##??...."
-    expect draw(create("a", "not", `"of":2`)) == "..??####"
-    expect_totals(3, `"distance":18.000,`)
+    expect draw("a", create("a", "circle", `"center":[0,0],"radius":1`)) == "##.?..#."
+    expect draw("a", create("a", "bouts", `"of":1,"at_least":2,"max_break":1`)) == "##??...."
+    expect draw("a", create("a", "not", `"of":2`)) == "..??####"
+    expect_totals("a", 3, `"distance":18.000,`)
   })
 }
 
@@ -718,9 +628,9 @@ test "README's way to score freezing finds it despite jitter and dropouts" with 
   with_server(() => {
     track = `"group":"control","animal":"m1","fps":30,` + "\"frames\":[{jittery_frames()}]"
     expect send("a", request(1, "upload", track)).contains(`"stored":true`)
-    freezing = follow(recipe("Scoring freezing"))
+    freezing = follow("a", recipe("Scoring freezing"))
     expect create("a", "still", `"speed":20`) == 3
-    expect_totals(create("a", "bouts", `"of":3,"at_least":2`), `"seconds":0.000,`)
+    expect_totals("a", create("a", "bouts", `"of":3,"at_least":2`), `"seconds":0.000,`)
 
     replies = send_all("a", [measure(2, freezing)])
     reply = json.parse(replies[0])
@@ -762,32 +672,36 @@ test "a `max_break` that's not a time, or not on bouts, makes no handle" with sc
 
 // ## After something happens
 
-fn create_probe() -> Int { create("a", "circle", `"center":[0,0],"radius":1`) }
+fn create_probe(connection: Str) -> Int {
+  create(connection, "circle", `"center":[0,0],"radius":1`)
+}
 
 test "`after` takes in a stay, and the frames at most `lasting` later" with scenarios {
   with_server(() => {
     upload_walk("9 0 5 9 9 9 0 4")
-    expect draw(create_probe()) == ".#....#."
-    expect draw(create("a", "after", `"of":1,"lasting":2`)) == ".###..##"
+    expect draw("a", create_probe("a")) == ".#....#."
+    expect draw("a", create("a", "after", `"of":1,"lasting":2`)) == ".###..##"
     expect_totals(
+      "a",
       2,
       `"seconds":5.000,"distance":31.000,"visits":2,"longest_visit":3.000,"first_visit_at":1.000`,
     )
-    expect draw(create("a", "after", `"of":1,"lasting":1.999`)) == ".##...##"
-    expect draw(create("a", "after", `"of":1,"lasting":1.9996`)) == ".###..##"
-    expect draw(create("a", "after", `"of":1,"lasting":0`)) == ".#....#."
-    expect draw(create("a", "after", `"of":1,"lasting":10000000`)) == ".#######"
+    expect draw("a", create("a", "after", `"of":1,"lasting":1.999`)) == ".##...##"
+    expect draw("a", create("a", "after", `"of":1,"lasting":1.9996`)) == ".###..##"
+    expect draw("a", create("a", "after", `"of":1,"lasting":0`)) == ".#....#."
+    expect draw("a", create("a", "after", `"of":1,"lasting":10000000`)) == ".#######"
   })
 }
 
 test "the stay itself can be left out" with scenarios {
   with_server(() => {
     upload_walk("9 0 5 9 9 9 0 4")
-    expect create_probe() == 1
+    expect create_probe("a") == 1
     expect create("a", "after", `"of":1,"lasting":2`) == 2
     expect create("a", "not", `"of":1`) == 3
-    expect draw(create("a", "all", `"of":[2,3]`)) == "..##...#"
+    expect draw("a", create("a", "all", `"of":[2,3]`)) == "..##...#"
     expect_totals(
+      "a",
       4,
       `"seconds":3.000,"distance":13.000,"visits":2,"longest_visit":2.000,"first_visit_at":2.000`,
     )
@@ -797,11 +711,11 @@ test "the stay itself can be left out" with scenarios {
 test "each return starts the time afresh" with scenarios {
   with_server(() => {
     upload_walk("0 5 5 0 5 5 5")
-    expect create_probe() == 1
-    expect draw(create("a", "after", `"of":1,"lasting":1`)) == "##.##.."
-    expect_totals(2, `"visits":2,`)
-    expect draw(create("a", "after", `"of":1,"lasting":2`)) == "######."
-    expect_totals(3, `"visits":1,"longest_visit":6.000,`)
+    expect create_probe("a") == 1
+    expect draw("a", create("a", "after", `"of":1,"lasting":1`)) == "##.##.."
+    expect_totals("a", 2, `"visits":2,`)
+    expect draw("a", create("a", "after", `"of":1,"lasting":2`)) == "######."
+    expect_totals("a", 3, `"visits":1,"longest_visit":6.000,`)
   })
 }
 
@@ -809,24 +723,25 @@ test "`lasting` follows each track's own rate" with scenarios {
   with_server(() => {
     upload_walk("0 5 5 5 5", fps: 30.0)
     upload_walk("0 5 5 5 5", fps: 29.97, animal: "m2")
-    expect create_probe() == 1
+    expect create_probe("a") == 1
     expect create("a", "after", `"of":1,"lasting":0.1`) == 2
-    expect [draw(2), draw(2, animal_at: 1)] == ["####.", "###.."]
-    expect_totals(2, `"seconds":0.133,`)
-    expect_totals(2, `"seconds":0.100,`, animal_at: 1)
+    expect [draw("a", 2), draw("a", 2, animal_at: 1)] == ["####.", "###.."]
+    expect_totals("a", 2, `"seconds":0.133,`)
+    expect_totals("a", 2, `"seconds":0.100,`, animal_at: 1)
     expect create("a", "after", `"of":1,"lasting":0.101`) == 3
-    expect [draw(3), draw(3, animal_at: 1)] == ["####.", "####."]
+    expect [draw("a", 3), draw("a", 3, animal_at: 1)] == ["####.", "####."]
   })
 }
 
 test "still after a touch" with scenarios {
   with_server(() => {
     upload_walk("9 0 5 5 5 5 5")
-    expect create_probe() == 1
+    expect create_probe("a") == 1
     expect create("a", "after", `"of":1,"lasting":3`) == 2
     expect create("a", "still", `"speed":1`) == 3
-    expect draw(create("a", "all", `"of":[2,3]`)) == "...##.."
+    expect draw("a", create("a", "all", `"of":[2,3]`)) == "...##.."
     expect_totals(
+      "a",
       4,
       `"seconds":2.000,"distance":0.000,"visits":1,"longest_visit":2.000,"first_visit_at":3.000`,
     )
@@ -837,7 +752,7 @@ test "after a window" with scenarios {
   with_server(() => {
     upload_walk("5 5 5 5 5 5")
     expect create("a", "window", `"from":1,"to":2`) == 1
-    expect draw(create("a", "after", `"of":1,"lasting":2`)) == ".###.."
+    expect draw("a", create("a", "after", `"of":1,"lasting":2`)) == ".###.."
   })
 }
 
@@ -845,7 +760,7 @@ test "a lost frame leaves the time after it unknown, even for a window" with sce
   with_server(() => {
     upload_walk("5 5 5 5 5 5 - 5 5 5")
     expect create("a", "window", `"from":1,"to":2`) == 1
-    expect draw(create("a", "after", `"of":1,"lasting":2`)) == ".###..???."
+    expect draw("a", create("a", "after", `"of":1,"lasting":2`)) == ".###..???."
   })
 }
 
@@ -853,16 +768,20 @@ test "a lost frame ends the longest visit to an `after` just if it has a speed i
     with scenarios {
   with_server(() => {
     upload_walk("0 0 0 - 7 7 7")
-    expect create_probe() == 1
-    expect draw(create("a", "after", `"of":1,"lasting":9`)) == "###?###"
-    expect_totals(2, `"seconds":6.000,"distance":0.000,"visits":1,"longest_visit":6.000,`)
+    expect create_probe("a") == 1
+    expect draw("a", create("a", "after", `"of":1,"lasting":9`)) == "###?###"
+    expect_totals("a", 2, `"seconds":6.000,"distance":0.000,"visits":1,"longest_visit":6.000,`)
 
     expect create("a", "still", `"speed":1`) == 3
     expect create("a", "bouts", `"of":3,"at_least":2,"max_break":2`) == 4
     for fields in [`"of":3,"lasting":9`, `"of":4,"lasting":0`] {
       handle = create("a", "after", fields)
-      expect draw(handle) == "?##?###"
-      expect_totals(handle, `"seconds":5.000,"distance":0.000,"visits":1,"longest_visit":3.000,`)
+      expect draw("a", handle) == "?##?###"
+      expect_totals(
+        "a",
+        handle,
+        `"seconds":5.000,"distance":0.000,"visits":1,"longest_visit":3.000,`,
+      )
     }
   })
 }
@@ -871,20 +790,20 @@ test "README's probe example finds just the freezing that follows the touch" wit
   with_server(() => {
     track = `"group":"control","animal":"m1","fps":30,` + "\"frames\":[{jittery_frames()}]"
     expect send("a", request(1, "upload", track)).contains(`"stored":true`)
-    drawing = draw(follow(recipe("Freezing after each touch of a probe")))
+    drawing = draw("a", follow("a", recipe("Freezing after each touch of a probe")))
 
     // The touch ends at about frame 154, and the walk at 179. Frame 181 is the first whose span has
     // just one 3 mm step in it, which makes 15 mm/s.
-    touch_end = draw(1).find_last('#') else panic("the mouse walks past the probe")
+    touch_end = draw("a", 1).find_last('#') else panic("the mouse walks past the probe")
     expect drawing.find('#') == 181
     expect drawing.find_last('#') == touch_end + 150
-    expect_totals(6, `"visits":1,`)
+    expect_totals("a", 6, `"visits":1,`)
   })
 }
 
 test "an `after` needs a handle and a time, and has no wall" with scenarios {
   with_server(() => {
-    expect create_probe() == 1
+    expect create_probe("a") == 1
     for time in invalid_times {
       expect error_of(send("a", request(1, "after", `"of":1,"lasting":` + time))) == "invalid"
     }
@@ -911,17 +830,17 @@ fn recipe(heading: Str) -> List<Text> {
 
 // Sends a recipe's requests on a connection that has no handles, and returns the handle that the
 // last of them measures.
-fn follow(lines: [Text]) -> Int {
-  for reply in send_all("a", lines) { expect error_of(reply) is none }
+fn follow(connection: Str, lines: [Text]) -> Int {
+  for reply in send_all(connection, lines) { expect error_of(reply) is none }
   json.parse(lines[lines.size - 1]).at("of").int()
 }
 
-// Starts a new connection, and scores freezing within the zone or window that becomes handle 1.
-fn freezing_within(call: Str, fields: Str) -> Int {
-  close("a")
+// Opens the connection afresh, and scores freezing within the zone or window that becomes handle 1.
+fn freezing_within(connection: Str, call: Str, fields: Str) -> Int {
+  close(connection)
   var lines = recipe("Freezing in a zone or a window")
   lines[0] = request(1, call, fields)
-  follow(lines)
+  follow(connection, lines)
 }
 
 // 4 s of rest, in which `count` frames are lost from frame 60 on.
@@ -934,7 +853,8 @@ test "freezing survives a dropout of 0.3 s, and no longer one" with scenarios {
     (lost, seconds, visits) = each((4, "3.667", 1), (9, "3.500", 1), (10, "0.000", 0))
     upload_walk(rest_with_dropout(lost), fps: 30.0)
     expect_totals(
-      follow(recipe("Scoring freezing")),
+      "a",
+      follow("a", recipe("Scoring freezing")),
       "\"seconds\":{seconds},\"distance\":0.000,\"visits\":{visits},",
     )
   })
@@ -960,12 +880,12 @@ test "by each recipe, short dropouts within a freeze cost only their own frames"
     upload_walk(damaged, fps: 30.0)
     upload_walk(damaged.replace("-", "434"), fps: 30.0, animal: "m2")
     freezing = match each(0..3) {
-      0 => follow(recipe("Scoring freezing"))
-      1 => follow(recipe("Freezing after each touch of a probe"))
-      else => freezing_within("window", `"from":0,"to":10`)
+      0 => follow("a", recipe("Scoring freezing"))
+      1 => follow("a", recipe("Freezing after each touch of a probe"))
+      else => freezing_within("a", "window", `"from":0,"to":10`)
     }
 
-    (scored, whole) = (draw(freezing), draw(freezing, animal_at: 1))
+    (scored, whole) = (draw("a", freezing), draw("a", freezing, animal_at: 1))
     expect whole.count("#") >= 60
     for at, x in damaged.words().list() {
       expect (scored[at] == '#') == (whole[at] == '#' and x != "-")
@@ -980,9 +900,9 @@ test "a mouse that rests on the line between two zones freezes half the time in 
     track = `"group":"control","animal":"m1","fps":30,` + "\"frames\":[{frames}]"
     expect send("a", request(1, "upload", track)).contains(`"stored":true`)
     for zone in [`"from":[0,0],"to":[200,400]`, `"from":[200.001,0],"to":[400,400]`] {
-      freezing = freezing_within("rectangle", zone)
-      expect_totals(freezing, `"seconds":29.900,`)
-      expect_totals(freezing, `"visits":897,"longest_visit":0.033,`)
+      freezing = freezing_within("a", "rectangle", zone)
+      expect_totals("a", freezing, `"seconds":29.900,`)
+      expect_totals("a", freezing, `"visits":897,"longest_visit":0.033,`)
     }
   })
 }
@@ -991,18 +911,18 @@ test "a freeze across the end of a minute counts partly in each" with scenarios 
   with_server(() => {
     xs = List.filled_by(3600, at => "{4 * (at - (at - 1749).clamp(0, 102))}")
     upload_walk(xs.join(" "), fps: 30.0)
-    expect_totals(follow(recipe("Scoring freezing")), `"seconds":3.233,`)
-    expect_totals(freezing_within("window", `"from":0,"to":60`), `"seconds":1.600,`)
-    expect_totals(freezing_within("window", `"from":60,"to":120`), `"seconds":1.633,`)
+    expect_totals("a", follow("a", recipe("Scoring freezing")), `"seconds":3.233,`)
+    expect_totals("a", freezing_within("a", "window", `"from":0,"to":60`), `"seconds":1.600,`)
+    expect_totals("a", freezing_within("a", "window", `"from":60,"to":120`), `"seconds":1.633,`)
   })
 }
 
 test "the probe example leaves out a short touch" with scenarios {
   with_server(() => {
     upload_walk("435 " + "434 ".repeat(40) + "435 ".repeat(9) + "434 ".repeat(40), fps: 30.0)
-    freezing = follow(recipe("Freezing after each touch of a probe"))
-    expect draw(freezing) == ".??" + "#".repeat(38) + ".".repeat(9) + "#".repeat(37) + "???"
-    expect_totals(freezing, `"seconds":2.500,`)
+    freezing = follow("a", recipe("Freezing after each touch of a probe"))
+    expect draw("a", freezing) == ".??" + "#".repeat(38) + ".".repeat(9) + "#".repeat(37) + "???"
+    expect_totals("a", freezing, `"seconds":2.500,`)
   })
 }
 
@@ -1013,10 +933,10 @@ type NearProbe = Int where 432 <= it <= 437
 type Stays = List<Stay> where it.size <= 8
 
 // Uploads a mouse that begins with a freeze, and draws its freezing on the whole track.
-fn upload_stays(stays: Stays) -> Text {
+fn upload_stays(connection: Str, stays: Stays) -> Text {
   xs = stays.map(stay => (stay.x.map(x => "{x} ") else "- ").repeat(stay.frames))
   upload_walk("434 ".repeat(70) + xs.join(""), fps: 30.0)
-  draw(follow(recipe("Scoring freezing")))
+  draw(connection, follow(connection, recipe("Scoring freezing")))
 }
 
 test "freezing in a zone is the freezing at just the frames that are in it" (
@@ -1024,9 +944,9 @@ test "freezing in a zone is the freezing at just the frames that are in it" (
   edge: NearProbe,
 ) with scenarios {
   with_server(() => {
-    whole = upload_stays(stays)
-    scored = draw(freezing_within("rectangle", "\"from\":[0,0],\"to\":[{edge},1]"))
-    for at, there in draw(1).bytes {
+    whole = upload_stays("a", stays)
+    scored = draw("a", freezing_within("a", "rectangle", "\"from\":[0,0],\"to\":[{edge},1]"))
+    for at, there in draw("a", 1).bytes {
       expect (scored[at] == '#') == (there == '#' and whole[at] == '#')
     }
   })
@@ -1035,10 +955,10 @@ test "freezing in a zone is the freezing at just the frames that are in it" (
 test "freezing after a touch is the freezing at just the frames that follow one" (stays: Stays)
     with scenarios {
   with_server(() => {
-    whole = upload_stays(stays)
+    whole = upload_stays("a", stays)
     close("a")
-    scored = draw(follow(recipe("Freezing after each touch of a probe")))
-    probe = draw(1)
+    scored = draw("a", follow("a", recipe("Freezing after each touch of a probe")))
+    probe = draw("a", 1)
     for at, touch in probe.bytes {
       follows = touch == '.' and probe[max(at - 150, 0)..at].has('#')
       expect (scored[at] == '#') == (follows and whole[at] == '#')
@@ -1053,10 +973,10 @@ test "each frame of freezing counts in its own time bin, and in no other" (
   width: BinMilliseconds,
 ) with scenarios {
   with_server(() => {
-    whole = upload_stays(stays)
+    whole = upload_stays("a", stays)
     for bin in 0..=whole.size * 1000 / (30 * width) {
       times = "\"from\":{decimal(bin * width)},\"to\":{decimal((bin + 1) * width)}"
-      for at, mark in draw(freezing_within("window", times)).bytes {
+      for at, mark in draw("a", freezing_within("a", "window", times)).bytes {
         expect (mark == '#') == (at * 1000 / (30 * width) == bin and whole[at] == '#')
       }
     }
@@ -1082,19 +1002,24 @@ fn upload_in_pieces(animal: Str, recording: Recording, piece_size: Int) {
   }
 }
 
-fn create_zone(shape: Shape) -> Int {
+fn create_zone(connection: Str, shape: Shape) -> Int {
   match shape {
-    :circle(center, radius) =>
-      create("a", "circle", "\"center\":{position(center)},\"radius\":{decimal(radius * 500)}")
-    :rectangle(a, b) => create("a", "rectangle", "\"from\":{position(a)},\"to\":{position(b)}")
-    :polygon(corners) => create("a", "polygon", "\"corners\":[{corners.map(position).join(",")}]")
+    :circle(center, radius) => create(
+      connection,
+      "circle",
+      "\"center\":{position(center)},\"radius\":{decimal(radius * 500)}",
+    )
+    :rectangle(a, b) =>
+      create(connection, "rectangle", "\"from\":{position(a)},\"to\":{position(b)}")
+    :polygon(corners) =>
+      create(connection, "polygon", "\"corners\":[{corners.map(position).join(",")}]")
   }
 }
 
 // Makes a condition, and then releases the handles that it was made from.
-fn create_from(parts: [Int], call: Str, fields: Str) -> Int {
-  handle = create("a", call, fields)
-  for part in parts { expect error_of(send("a", release(part))) is none }
+fn create_from(connection: Str, parts: [Int], call: Str, fields: Str) -> Int {
+  handle = create(connection, call, fields)
+  for part in parts { expect error_of(send(connection, release(part))) is none }
   handle
 }
 
@@ -1102,39 +1027,45 @@ fn optional_time(field: Str, time: Time?, rate: Rate) -> Text {
   if time is some(given) { ",\"{field}\":{decimal(given.milliseconds(rate))}" } else { "" }
 }
 
-fn ask(question: Question, rate: Rate) -> Int {
+fn ask(connection: Str, question: Question, rate: Rate) -> Int {
   match question {
-    :in_zone(shape) => create_zone(shape)
+    :in_zone(shape) => create_zone(connection, shape)
     :near_wall(shape, within) => {
-      of = create_zone(shape)
-      create_from([of], "near_wall", "\"of\":{of},\"within\":{decimal(within * 500)}")
+      of = create_zone(connection, shape)
+      create_from(connection, [of], "near_wall", "\"of\":{of},\"within\":{decimal(within * 500)}")
     }
     :window(from, length) => {
       start = from.milliseconds(rate)
       end = start + length.milliseconds(rate)
-      create("a", "window", "\"from\":{decimal(start)},\"to\":{decimal(end)}")
+      create(connection, "window", "\"from\":{decimal(start)},\"to\":{decimal(end)}")
     }
     :still(speed, over) | :opposite(:still(speed, over)) => create(
-      "a",
+      connection,
       if question is :still(_, _) { "still" } else { "moving" },
       "\"speed\":{decimal(speed.micrometers(rate))}" + optional_time("over", over, rate),
     )
     :opposite(part) => {
-      of = ask(part, rate)
-      create_from([of], "not", "\"of\":{of}")
+      of = ask(connection, part, rate)
+      create_from(connection, [of], "not", "\"of\":{of}")
     }
     :bouts(part, at_least, max_break) => {
-      of = ask(part, rate)
+      of = ask(connection, part, rate)
       fields = "\"of\":{of},\"at_least\":{decimal(at_least.milliseconds(rate))}"
-      create_from([of], "bouts", fields + optional_time("max_break", max_break, rate))
+      create_from(connection, [of], "bouts", fields + optional_time("max_break", max_break, rate))
     }
     :after(part, lasting) => {
-      of = ask(part, rate)
-      create_from([of], "after", "\"of\":{of},\"lasting\":{decimal(lasting.milliseconds(rate))}")
+      of = ask(connection, part, rate)
+      create_from(
+        connection,
+        [of],
+        "after",
+        "\"of\":{of},\"lasting\":{decimal(lasting.milliseconds(rate))}",
+      )
     }
     :both(a, b) | :either(a, b) => {
-      of = [ask(a, rate), ask(b, rate)]
+      of = [ask(connection, a, rate), ask(connection, b, rate)]
       create_from(
+        connection,
         of,
         if question is :both(_, _) { "all" } else { "any" },
         "\"of\":[{of[0]},{of[1]}]",
@@ -1192,7 +1123,7 @@ fn read_spans(edit replies: List<Text>, animal: Str) -> List<Bool?> {
 fn expect_replies_of_model(question: Question, recordings: [Recording], piece_size: Int) {
   rate = recordings[0].rate
   for at, recording in reverse recordings { upload_in_pieces("m{at}", recording, piece_size) }
-  handle = ask(question, rate)
+  handle = ask("a", question, rate)
   list_spans = request(3, "spans", "\"of\":{handle}," + `"group":"control"`)
   replies = send_all("a", [measure(2, handle), list_spans, release(handle)])
 
@@ -1266,8 +1197,8 @@ test "a line that isn't a request closes the connection" with scenarios {
 }
 
 // Sends a line that closes the connection as `not_a_request`, and returns the message.
-fn message_for(line: [u8]) -> Text {
-  reply = write_bytes("a", concat([line, "\n"]), 1s)
+fn message_for(connection: Str, line: [u8]) -> Text {
+  reply = write_bytes(connection, concat([line, "\n"]), 1s)
   expect error_of(reply.bytes().utf8_lossy()) == "not_a_request" and reply.is_closed()
   json.parse(reply.bytes()).at("message").text()
 }
@@ -1275,7 +1206,8 @@ fn message_for(line: [u8]) -> Text {
 test "a NaN is pointed out as not being JSON" with scenarios {
   with_server(() => {
     line = `{"id":7,"call":"upload","group":"g","animal":"m","fps":1,"frames":[[0,0],[NaN,NaN]]}`
-    expect message_for(line) == "the line isn't valid JSON after 74 bytes, where it has: NaN,NaN]]}"
+    expect message_for("a", line)
+      == "the line isn't valid JSON after 74 bytes, where it has: NaN,NaN]]}"
   })
 }
 
@@ -1286,21 +1218,21 @@ test "wherever a line stops being JSON, the message says so, and where" with sce
     at = start.size - each(1..=54)
     rest =
       each<List<u8>>([], concat([[0x01], start.bytes[at..]]), concat([[0xe9], start.bytes[at..]]))
-    expect message_for(concat([start.bytes[..at], rest]))
+    expect message_for("a", concat([start.bytes[..at], rest]))
       .starts_with("the line isn't valid JSON after {at} bytes, where it ")
   })
 }
 
 test "only a line that's JSON is asked for an id" with scenarios {
   with_server(() => {
-    expect message_for(each(`{"call":"groups"}`, "[1]", `{"id":"one"}`, `{"id":1,"id":2}`))
+    expect message_for("a", each(`{"call":"groups"}`, "[1]", `{"id":"one"}`, `{"id":1,"id":2}`))
       == "a line must be a JSON object with a whole number as its id"
   })
 }
 
 test "a request with a running measurement's id closes the connection" with scenarios {
   with_server(() => {
-    _ = upload_large_group()
+    _ = upload_large_group("lab")
     expect create("a", "still", `"speed":1`) == 1
     reply = write_bytes("a", "{measure(2, 1)}\n{measure(2, 1)}\n", 1s)
     expect reply.bytes().utf8_lossy().lines().last().map(line => error_of(line))
@@ -1311,7 +1243,7 @@ test "a request with a running measurement's id closes the connection" with scen
 
 test "a client can leave in the middle of a stream" with scenarios {
   with_server(() => {
-    animals = upload_large_group()
+    animals = upload_large_group("lab")
     lines = [request(1, "still", `"speed":1`), measure(2, 1)]
     send_unread("a", lines)
     close("a")
@@ -1377,7 +1309,7 @@ test "with room or without, a long line needs an id, and has the same limits" wi
 
 test "results are sent while a long line is still arriving" with scenarios {
   with_server(() => {
-    animals = upload_large_group()
+    animals = upload_large_group("lab")
     lines = "{request(1, "still", `"speed":1`)}\n{measure(2, 1)}\n" + " ".repeat(40_000)
     replies = write_bytes("a", lines, 1s).bytes().utf8_lossy().lines().map(line => Text(line))
     expect_whole_stream(replies_to(2, replies), animals, inside: 1)
@@ -1398,7 +1330,7 @@ test "a shutdown doesn't wait for an idle client" with scenarios {
 
 test "a shutdown lets a measurement finish" with scenarios {
   with_server(() => {
-    animals = upload_large_group()
+    animals = upload_large_group("lab")
     send_unread("a", [request(1, "still", `"speed":1`), measure(2, 1)])
     (replies, _) = tasks.all(() => send_all("a", []), send_sigterm)
     expect_whole_stream(replies_to(2, replies), animals, inside: 1)
