@@ -5,8 +5,9 @@ import runtime
 import tasks
 import server/scenarios { checkpoint, close, send_sigterm, wait, write_bytes }
 import ./scenes/client {
-  cancel, create, draw, error_of, expect_totals, expect_whole_stream, measure, release, remove,
-  replies_to, request, send, send_all, send_unread, upload, upload_large_group,
+  along_x, list_spans, list_tracks, piece, read_spans, store, cancel, create, draw, error_of,
+  expect_totals, expect_whole_stream, measure, release, remove, replies_to, request, send, send_all,
+  send_unread, upload, upload_large_group,
 }
 import ./model { Question, Rate, Recording, Shape, Spot, Time }
 
@@ -34,13 +35,11 @@ test "a name may have 100 bytes, however few letters that is" with scenarios {
 
 test "a rate is rounded to three decimal places, and is at least 0.001" with scenarios {
   with_server(() => {
-    upload_walk("0 ".repeat(60), fps: 0.016667)
-    expect send("a", request(2, "tracks", `"group":"control"`))
+    store("a", upload("m1", along_x("0 ".repeat(60)), fps: "0.016667"))
+    expect send("a", list_tracks(2))
       == `{"id":2,"done":{"tracks":[{"animal":"m1","fps":0.017,"frames":60}]}}`
     expect_totals("a", create_probe("a"), `"seconds":3529.412,`)
-
-    slower = `"group":"control","animal":"m2","fps":0.0009,"frames":[]`
-    expect error_of(send("a", request(1, "upload", slower))) == "invalid"
+    expect error_of(send("a", upload("m2", "[]", fps: "0.0009"))) == "invalid"
   })
 }
 
@@ -53,19 +52,13 @@ test "of tools that upload the same animal at once, just one succeeds" with scen
   })
 }
 
-// A request to upload part of a track of four frames.
-fn piece(animal: Str, start: Int, frames: Str) -> Text {
-  upload(animal, "{frames},\"start\":{start},\"frame_count\":4")
-}
-
 test "a track is stored when its last piece arrives, and not before" with scenarios {
   with_server(() => {
-    list_tracks = request(2, "tracks", `"group":"control"`)
     expect send("a", piece("m1", 0, "[[0,0],null]"))
       == `{"id":1,"done":{"frames":2,"stored":false}}`
-    expect error_of(send("a", list_tracks)) == "no_such_group"
+    expect error_of(send("a", list_tracks(2))) == "no_such_group"
     expect send("a", piece("m1", 2, "[[1,1],null]")) == `{"id":1,"done":{"frames":4,"stored":true}}`
-    expect send("b", list_tracks).contains(`{"animal":"m1","fps":1.000,"frames":4}`)
+    expect send("b", list_tracks(2)).contains(`{"animal":"m1","fps":1.000,"frames":4}`)
   })
 }
 
@@ -101,8 +94,7 @@ test "a name that's taken is refused at the last piece, and that upload is dropp
     _ = send_all("a", [upload("m1", "[[0,0]]"), upload("m2", "[[0,0],null,[5,0]]")])
     expect send("a", piece("m1", 0, "[null,null]")) == `{"id":1,"done":{"frames":2,"stored":false}}`
     expect error_of(send("a", piece("m1", 2, "[null,null]"))) == "track_exists"
-    expect send("a", request(2, "tracks", `"group":"control"`))
-      .contains(`{"animal":"m1","fps":1.000,"frames":1}`)
+    expect send("a", list_tracks(2)).contains(`{"animal":"m1","fps":1.000,"frames":1}`)
 
     expect error_of(send("a", remove("m1"))) is none
     expect error_of(send("a", piece("m1", 2, "[null,null]"))) == "out_of_order"
@@ -114,7 +106,7 @@ test "an invalid first piece drops the upload, so two recordings aren't joined" 
     expect error_of(send("a", piece("m1", 0, "[[1,0],[1,0]]"))) is none
     expect error_of(send("a", piece("m1", 0, "[[9,0],[null,null]]"))) == "invalid"
     expect error_of(send("a", piece("m1", 2, "[[9,0],[9,0]]"))) == "out_of_order"
-    expect error_of(send("a", request(2, "tracks", `"group":"control"`))) == "no_such_group"
+    expect error_of(send("a", list_tracks(2))) == "no_such_group"
 
     expect error_of(send("a", piece("m1", 0, "[[9,0],null]"))) is none
     expect send("a", piece("m1", 2, "[[9,0],[9,0]]")).contains(`"stored":true`)
@@ -198,17 +190,16 @@ test "an upload that runs out of memory is dropped, and its connection carries o
 test "every connection sees the tracks, in order of name, until they're removed" with scenarios {
   with_server(() => {
     list_groups = `{"id":2,"call":"groups"}`
-    list_tracks = request(3, "tracks", `"group":"control"`)
     _ = send_all("a", [upload("m2", "[null]"), upload("m1", "[]")])
     expect send("b", list_groups) == `{"id":2,"done":{"groups":["control"]}}`
-    expect send("b", list_tracks)
+    expect send("b", list_tracks(3))
       == `{"id":3,"done":{"tracks":[`
         + `{"animal":"m1","fps":1.000,"frames":0},{"animal":"m2","fps":1.000,"frames":1}]}}`
 
     expect send("b", remove("m1")) == `{"id":1,"done":{}}`
     expect error_of(send("b", remove("m1"))) == "no_such_animal"
     expect error_of(send("b", remove("m2"))) is none
-    expect error_of(send("a", list_tracks)) == "no_such_group"
+    expect error_of(send("a", list_tracks(3))) == "no_such_group"
     expect error_of(send("b", remove("m2"))) == "no_such_group"
     expect send("a", list_groups) == `{"id":2,"done":{"groups":[]}}`
   })
@@ -281,9 +272,8 @@ test "a measurement can name one animal" with scenarios {
   with_server(() => {
     _ = send_all("a", [upload("m1", "[]"), upload("m2", "[[0,0],[0,0]]")])
     expect create("a", "still", `"speed":1`) == 1
-    query = `"of":1,"group":"control","animal":`
-    expect_whole_stream(send_all("a", [request(2, "measure", query + `"m2"`)]), ["m2"], inside: 1)
-    expect error_of(send("a", request(2, "measure", query + `"m3"`))) == "no_such_animal"
+    expect_whole_stream(send_all("a", [measure(2, 1, "m2")]), ["m2"], inside: 1)
+    expect error_of(send("a", measure(2, 1, "m3"))) == "no_such_animal"
     expect error_of(send("a", measure(2, 2))) == "no_such_handle"
   })
 }
@@ -374,7 +364,7 @@ test "spans cover each track" with scenarios {
   with_server(() => {
     _ = send_all("a", [upload("m1", "[[0,0],[3,4],null,[9,9]]"), upload("m2", "[]")])
     expect create("a", "circle", `"center":[0,0],"radius":5`) == 1
-    expect send_all("a", [request(2, "spans", `"of":1,"group":"control"`)]) == [
+    expect send_all("a", [list_spans(2, 1)]) == [
       `{"id":2,"result":{"animal":"m1","spans":[{"start":0,"end":2,"verdict":"inside"},`
         + `{"start":2,"end":3,"verdict":"unknown"},{"start":3,"end":4,"verdict":"outside"}],`
         + `"more":false}}`,
@@ -388,14 +378,13 @@ test "spans can name one animal" with scenarios {
   with_server(() => {
     _ = send_all("a", [upload("m1", "[[0,0]]"), upload("m2", "[[0,0],null,[5,0]]")])
     expect create_probe("a") == 1
-    query = `"of":1,"group":"control","animal":`
-    expect send_all("a", [request(2, "spans", query + `"m2"`)]) == [
+    expect send_all("a", [list_spans(2, 1, "m2")]) == [
       `{"id":2,"result":{"animal":"m2","spans":[{"start":0,"end":1,"verdict":"inside"},`
         + `{"start":1,"end":2,"verdict":"unknown"},{"start":2,"end":3,"verdict":"outside"}],`
         + `"more":false}}`,
       `{"id":2,"done":{"animals":1}}`,
     ]
-    expect error_of(send("a", request(2, "spans", query + `"m3"`))) == "no_such_animal"
+    expect error_of(send("a", list_spans(2, 1, "m3"))) == "no_such_animal"
   })
 }
 
@@ -418,8 +407,7 @@ test "each call makes the condition that it names" with scenarios {
 
 test "times and speeds follow each track's frame rate" with scenarios {
   with_server(() => {
-    track = `"group":"control","animal":"m1","fps":29.97,"frames":[[0,0],[1,0],[1.5,0],[2,0]]`
-    _ = send("a", request(1, "upload", track))
+    store("a", upload("m1", along_x("0 1 1.5 2"), fps: "29.97"))
     [result, _] = send_all("a", [measure(2, create("a", "still", `"speed":20`))])
       else panic("expected a result and the end")
     expect result.contains(`"seconds":0.067,"distance":1.000,`)
@@ -431,8 +419,8 @@ test "many spans come in pages" with scenarios {
   with_server(() => {
     _ = send("a", upload("m1", "[{List.filled(1000, "[0,0],null").join(",")}]"))
     expect create("a", "window", `"from":0,"to":5000`) == 1
-    [first, second, last] = send_all("a", [request(2, "spans", `"of":1,"group":"control"`)])
-      else panic("expected two pages and the end")
+    [first, second, last] =
+      send_all("a", [list_spans(2, 1)]) else panic("expected two pages and the end")
     expect first.ends_with(`{"start":999,"end":1000,"verdict":"unknown"}],"more":true}}`)
     expect second.contains(`"spans":[{"start":1000,"end":1001,"verdict":"inside"}`)
     expect second.ends_with(`{"start":1999,"end":2000,"verdict":"unknown"}],"more":false}}`)
@@ -458,8 +446,7 @@ test "a canceled measurement ends early, leaves the others alone and frees its i
 test "spans can be canceled between two pages of a track" with scenarios {
   with_server(() => {
     _ = send("a", upload("m1", "[{List.filled(10_000, "[0,0],null").join(",")}]"))
-    list_spans = request(2, "spans", `"of":1,"group":"control"`)
-    send_unread("a", [request(1, "window", `"from":0,"to":20000`), list_spans])
+    send_unread("a", [request(1, "window", `"from":0,"to":20000`), list_spans(2, 1)])
     replies = replies_to(2, send_all("a", [cancel(2)]))
     expect 1 < replies.size < 20
     expect replies[..replies.size - 1].all(page => page.ends_with(`"more":true}}`))
@@ -483,8 +470,7 @@ test "a measurement that has no room is stopped, and its connection carries on" 
   with_server(() => {
     _ = send_all("a", [upload("m1", "[[0,0],[0,0]]"), request(1, "still", `"speed":1`)])
     runtime.simulate_memory_shortage(true)
-    query = request(2, each("measure", "spans"), `"of":1,"group":"control"`)
-    expect error_of(send("a", query)) == "stopped"
+    expect error_of(send("a", each(measure(2, 1), list_spans(2, 1)))) == "stopped"
 
     runtime.simulate_memory_shortage(false)
     expect_whole_stream(send_all("a", [measure(2, 1)]), ["m1"], inside: 1)
@@ -504,16 +490,9 @@ test "a connection may have 256 measurements in progress" with scenarios {
 
 // ## Freezing
 
-// Uploads an animal, from each frame's x, or a dash where it's lost.
-fn upload_walk(xs: Str, fps: F64 = 1.0, animal: Str = "m1") {
-  frames = xs.words().map(x => if x == "-" { "null" } else { "[{x},0]" }).join(",")
-  fields = `"group":"control",` + "\"animal\":\"{animal}\",\"fps\":{fps},\"frames\":[{frames}]"
-  expect send("a", request(1, "upload", fields)).contains(`"stored":true`)
-}
-
 test "a speed over a span sees through jitter" with scenarios {
   with_server(() => {
-    upload_walk("0 1 0 1 0 1")
+    store("a", upload("m1", along_x("0 1 0 1 0 1")))
     expect draw("a", create("a", "still", `"speed":1`)) == "?....."
     expect draw("a", create("a", "still", `"speed":1,"over":2`)) == "?####?"
     expect_totals(
@@ -526,7 +505,7 @@ test "a speed over a span sees through jitter" with scenarios {
 
 test "a span is the nearest number of steps, and at least one" with scenarios {
   with_server(() => {
-    upload_walk("0 0 0 0 3 6 9", fps: 2.0)
+    store("a", upload("m1", along_x("0 0 0 0 3 6 9"), fps: "2"))
     expect draw("a", create("a", "still", `"speed":2,"over":1.25`)) == "??#...?"
     expect draw("a", create("a", "still", `"speed":2,"over":1.249`)) == "?##...?"
     expect draw("a", create("a", "still", `"speed":2,"over":1.2496`)) == "??#...?"
@@ -538,7 +517,7 @@ test "a span is the nearest number of steps, and at least one" with scenarios {
 
 test "only a frame and the ends of its span have to be tracked" with scenarios {
   with_server(() => {
-    upload_walk("0 0 0 0 - 0 0 0 0 0")
+    store("a", upload("m1", along_x("0 0 0 0 - 0 0 0 0 0")))
     expect draw("a", create("a", "still", `"speed":1,"over":4`)) == "???#?#?#??"
     expect_totals("a", 1, `"seconds":3.000,"distance":0.000,"visits":1,"longest_visit":1.000,`)
     expect draw("a", create("a", "still", `"speed":1,"over":10000000`)) == "??????????"
@@ -547,7 +526,7 @@ test "only a frame and the ends of its span have to be tracked" with scenarios {
 
 test "a bout survives a break that lasts at most `max_break`" with scenarios {
   with_server(() => {
-    upload_walk("0 0 0 5 5 5 10 15 15")
+    store("a", upload("m1", along_x("0 0 0 5 5 5 10 15 15")))
     expect draw("a", create("a", "still", `"speed":1`)) == "?##.##..#"
     expect draw("a", create("a", "bouts", `"of":1,"at_least":5,"max_break":1`)) == "?#####..."
     expect_totals("a", 2, `"seconds":5.000,"distance":5.000,"visits":1,"longest_visit":5.000,`)
@@ -558,7 +537,7 @@ test "a bout survives a break that lasts at most `max_break`" with scenarios {
 test "a lost frame doesn't end the longest bout, unless the handle is combined with another"
     with scenarios {
   with_server(() => {
-    upload_walk("0 0 0 - 7 7 7")
+    store("a", upload("m1", along_x("0 0 0 - 7 7 7")))
     expect draw("a", create("a", "still", `"speed":1`)) == "?##??##"
     expect draw("a", create("a", "bouts", `"of":1,"at_least":2,"max_break":2`)) == "?##?###"
     expect_totals("a", 2, `"seconds":5.000,"distance":0.000,"visits":1,"longest_visit":5.000,`)
@@ -584,7 +563,7 @@ test "a lost frame doesn't end the longest bout, unless the handle is combined w
 
 test "the longest visit to a zone goes on from one of its bouts to the next" with scenarios {
   with_server(() => {
-    upload_walk("0 0 - - 0 0")
+    store("a", upload("m1", along_x("0 0 - - 0 0")))
     expect create("a", "circle", `"center":[0,0],"radius":1`) == 1
     expect draw("a", create("a", "bouts", `"of":1,"at_least":2,"max_break":1`)) == "##??##"
     expect_totals("a", 2, `"longest_visit":4.000,`)
@@ -593,7 +572,7 @@ test "the longest visit to a zone goes on from one of its bouts to the next" wit
 
 test "a gap that's longer than `max_break` may or may not have been a break" with scenarios {
   with_server(() => {
-    upload_walk("0 0 0 - 7 7 7")
+    store("a", upload("m1", along_x("0 0 0 - 7 7 7")))
     expect create("a", "still", `"speed":1`) == 1
     expect draw("a", create("a", "bouts", `"of":1,"at_least":2,"max_break":1`)) == "?##??##"
     expect_totals("a", 2, `"seconds":4.000,"distance":0.000,"visits":1,"longest_visit":2.000,`)
@@ -603,7 +582,7 @@ test "a gap that's longer than `max_break` may or may not have been a break" wit
 
 test "a frame outside a zone is unknown if it lies in a possible bout only" with scenarios {
   with_server(() => {
-    upload_walk("0 0 9 - 9 9 0 9")
+    store("a", upload("m1", along_x("0 0 9 - 9 9 0 9")))
     expect draw("a", create("a", "circle", `"center":[0,0],"radius":1`)) == "##.?..#."
     expect draw("a", create("a", "bouts", `"of":1,"at_least":2,"max_break":1`)) == "##??...."
     expect draw("a", create("a", "not", `"of":2`)) == "..??####"
@@ -621,13 +600,12 @@ fn jittery_frames() -> Text {
     frames.push(if rng.below(20) == 0 { "null" } else { spot })
   }
 
-  frames.join(",")
+  "[{frames.join(",")}]"
 }
 
 test "README's way to score freezing finds it despite jitter and dropouts" with scenarios {
   with_server(() => {
-    track = `"group":"control","animal":"m1","fps":30,` + "\"frames\":[{jittery_frames()}]"
-    expect send("a", request(1, "upload", track)).contains(`"stored":true`)
+    store("a", upload("m1", jittery_frames(), fps: "30"))
     freezing = follow("a", recipe("Scoring freezing"))
     expect create("a", "still", `"speed":20`) == 3
     expect_totals("a", create("a", "bouts", `"of":3,"at_least":2`), `"seconds":0.000,`)
@@ -678,7 +656,7 @@ fn create_probe(connection: Str) -> Int {
 
 test "`after` takes in a stay, and the frames at most `lasting` later" with scenarios {
   with_server(() => {
-    upload_walk("9 0 5 9 9 9 0 4")
+    store("a", upload("m1", along_x("9 0 5 9 9 9 0 4")))
     expect draw("a", create_probe("a")) == ".#....#."
     expect draw("a", create("a", "after", `"of":1,"lasting":2`)) == ".###..##"
     expect_totals(
@@ -695,7 +673,7 @@ test "`after` takes in a stay, and the frames at most `lasting` later" with scen
 
 test "the stay itself can be left out" with scenarios {
   with_server(() => {
-    upload_walk("9 0 5 9 9 9 0 4")
+    store("a", upload("m1", along_x("9 0 5 9 9 9 0 4")))
     expect create_probe("a") == 1
     expect create("a", "after", `"of":1,"lasting":2`) == 2
     expect create("a", "not", `"of":1`) == 3
@@ -710,7 +688,7 @@ test "the stay itself can be left out" with scenarios {
 
 test "each return starts the time afresh" with scenarios {
   with_server(() => {
-    upload_walk("0 5 5 0 5 5 5")
+    store("a", upload("m1", along_x("0 5 5 0 5 5 5")))
     expect create_probe("a") == 1
     expect draw("a", create("a", "after", `"of":1,"lasting":1`)) == "##.##.."
     expect_totals("a", 2, `"visits":2,`)
@@ -721,21 +699,21 @@ test "each return starts the time afresh" with scenarios {
 
 test "`lasting` follows each track's own rate" with scenarios {
   with_server(() => {
-    upload_walk("0 5 5 5 5", fps: 30.0)
-    upload_walk("0 5 5 5 5", fps: 29.97, animal: "m2")
+    store("a", upload("m1", along_x("0 5 5 5 5"), fps: "30"))
+    store("a", upload("m2", along_x("0 5 5 5 5"), fps: "29.97"))
     expect create_probe("a") == 1
     expect create("a", "after", `"of":1,"lasting":0.1`) == 2
-    expect [draw("a", 2), draw("a", 2, animal_at: 1)] == ["####.", "###.."]
+    expect [draw("a", 2), draw("a", 2, animal: "m2")] == ["####.", "###.."]
     expect_totals("a", 2, `"seconds":0.133,`)
-    expect_totals("a", 2, `"seconds":0.100,`, animal_at: 1)
+    expect_totals("a", 2, `"seconds":0.100,`, animal: "m2")
     expect create("a", "after", `"of":1,"lasting":0.101`) == 3
-    expect [draw("a", 3), draw("a", 3, animal_at: 1)] == ["####.", "####."]
+    expect [draw("a", 3), draw("a", 3, animal: "m2")] == ["####.", "####."]
   })
 }
 
 test "still after a touch" with scenarios {
   with_server(() => {
-    upload_walk("9 0 5 5 5 5 5")
+    store("a", upload("m1", along_x("9 0 5 5 5 5 5")))
     expect create_probe("a") == 1
     expect create("a", "after", `"of":1,"lasting":3`) == 2
     expect create("a", "still", `"speed":1`) == 3
@@ -750,7 +728,7 @@ test "still after a touch" with scenarios {
 
 test "after a window" with scenarios {
   with_server(() => {
-    upload_walk("5 5 5 5 5 5")
+    store("a", upload("m1", along_x("5 5 5 5 5 5")))
     expect create("a", "window", `"from":1,"to":2`) == 1
     expect draw("a", create("a", "after", `"of":1,"lasting":2`)) == ".###.."
   })
@@ -758,7 +736,7 @@ test "after a window" with scenarios {
 
 test "a lost frame leaves the time after it unknown, even for a window" with scenarios {
   with_server(() => {
-    upload_walk("5 5 5 5 5 5 - 5 5 5")
+    store("a", upload("m1", along_x("5 5 5 5 5 5 - 5 5 5")))
     expect create("a", "window", `"from":1,"to":2`) == 1
     expect draw("a", create("a", "after", `"of":1,"lasting":2`)) == ".###..???."
   })
@@ -767,7 +745,7 @@ test "a lost frame leaves the time after it unknown, even for a window" with sce
 test "a lost frame ends the longest visit to an `after` just if it has a speed in it"
     with scenarios {
   with_server(() => {
-    upload_walk("0 0 0 - 7 7 7")
+    store("a", upload("m1", along_x("0 0 0 - 7 7 7")))
     expect create_probe("a") == 1
     expect draw("a", create("a", "after", `"of":1,"lasting":9`)) == "###?###"
     expect_totals("a", 2, `"seconds":6.000,"distance":0.000,"visits":1,"longest_visit":6.000,`)
@@ -788,8 +766,7 @@ test "a lost frame ends the longest visit to an `after` just if it has a speed i
 
 test "README's probe example finds just the freezing that follows the touch" with scenarios {
   with_server(() => {
-    track = `"group":"control","animal":"m1","fps":30,` + "\"frames\":[{jittery_frames()}]"
-    expect send("a", request(1, "upload", track)).contains(`"stored":true`)
+    store("a", upload("m1", jittery_frames(), fps: "30"))
     drawing = draw("a", follow("a", recipe("Freezing after each touch of a probe")))
 
     // The touch ends at about frame 154, and the walk at 179. Frame 181 is the first whose span has
@@ -851,7 +828,7 @@ fn rest_with_dropout(count: Size) -> Text {
 test "freezing survives a dropout of 0.3 s, and no longer one" with scenarios {
   with_server(() => {
     (lost, seconds, visits) = each((4, "3.667", 1), (9, "3.500", 1), (10, "0.000", 0))
-    upload_walk(rest_with_dropout(lost), fps: 30.0)
+    store("a", upload("m1", along_x(rest_with_dropout(lost)), fps: "30"))
     expect_totals(
       "a",
       follow("a", recipe("Scoring freezing")),
@@ -877,15 +854,15 @@ test "by each recipe, short dropouts within a freeze cost only their own frames"
   damaged.add("434 ".repeat(70))
 
   with_server(() => {
-    upload_walk(damaged, fps: 30.0)
-    upload_walk(damaged.replace("-", "434"), fps: 30.0, animal: "m2")
+    store("a", upload("m1", along_x(damaged), fps: "30"))
+    store("a", upload("m2", along_x(damaged.replace("-", "434")), fps: "30"))
     freezing = match each(0..3) {
       0 => follow("a", recipe("Scoring freezing"))
       1 => follow("a", recipe("Freezing after each touch of a probe"))
       else => freezing_within("a", "window", `"from":0,"to":10`)
     }
 
-    (scored, whole) = (draw("a", freezing), draw("a", freezing, animal_at: 1))
+    (scored, whole) = (draw("a", freezing), draw("a", freezing, animal: "m2"))
     expect whole.count("#") >= 60
     for at, x in damaged.words().list() {
       expect (scored[at] == '#') == (whole[at] == '#' and x != "-")
@@ -897,8 +874,7 @@ test "a mouse that rests on the line between two zones freezes half the time in 
     with scenarios {
   with_server(() => {
     frames = List.filled(900, "[200.1,100],[199.9,100]").join(",")
-    track = `"group":"control","animal":"m1","fps":30,` + "\"frames\":[{frames}]"
-    expect send("a", request(1, "upload", track)).contains(`"stored":true`)
+    store("a", upload("m1", "[{frames}]", fps: "30"))
     for zone in [`"from":[0,0],"to":[200,400]`, `"from":[200.001,0],"to":[400,400]`] {
       freezing = freezing_within("a", "rectangle", zone)
       expect_totals("a", freezing, `"seconds":29.900,`)
@@ -910,7 +886,7 @@ test "a mouse that rests on the line between two zones freezes half the time in 
 test "a freeze across the end of a minute counts partly in each" with scenarios {
   with_server(() => {
     xs = List.filled_by(3600, at => "{4 * (at - (at - 1749).clamp(0, 102))}")
-    upload_walk(xs.join(" "), fps: 30.0)
+    store("a", upload("m1", along_x(xs.join(" ")), fps: "30"))
     expect_totals("a", follow("a", recipe("Scoring freezing")), `"seconds":3.233,`)
     expect_totals("a", freezing_within("a", "window", `"from":0,"to":60`), `"seconds":1.600,`)
     expect_totals("a", freezing_within("a", "window", `"from":60,"to":120`), `"seconds":1.633,`)
@@ -919,7 +895,14 @@ test "a freeze across the end of a minute counts partly in each" with scenarios 
 
 test "the probe example leaves out a short touch" with scenarios {
   with_server(() => {
-    upload_walk("435 " + "434 ".repeat(40) + "435 ".repeat(9) + "434 ".repeat(40), fps: 30.0)
+    store(
+      "a",
+      upload(
+        "m1",
+        along_x("435 " + "434 ".repeat(40) + "435 ".repeat(9) + "434 ".repeat(40)),
+        fps: "30",
+      ),
+    )
     freezing = follow("a", recipe("Freezing after each touch of a probe"))
     expect draw("a", freezing) == ".??" + "#".repeat(38) + ".".repeat(9) + "#".repeat(37) + "???"
     expect_totals("a", freezing, `"seconds":2.500,`)
@@ -935,7 +918,7 @@ type Stays = List<Stay> where it.size <= 8
 // Uploads a mouse that begins with a freeze, and draws its freezing on the whole track.
 fn upload_stays(connection: Str, stays: Stays) -> Text {
   xs = stays.map(stay => (stay.x.map(x => "{x} ") else "- ").repeat(stay.frames))
-  upload_walk("434 ".repeat(70) + xs.join(""), fps: 30.0)
+  store(connection, upload("m1", along_x("434 ".repeat(70) + xs.join("")), fps: "30"))
   draw(connection, follow(connection, recipe("Scoring freezing")))
 }
 
@@ -990,14 +973,13 @@ fn decimal(thousandths: Int) -> Text { "{thousandths / 1000}.{(thousandths % 100
 
 fn position(spot: Spot) -> Text { "[{spot.x},{spot.y}]" }
 
-fn upload_in_pieces(animal: Str, recording: Recording, piece_size: Int) {
+fn store_in_pieces(connection: Str, animal: Str, recording: Recording, piece_size: Int) {
   frames = recording.positions.map(frame => frame.map(position) else "null")
-  header = "\"group\":\"control\",\"animal\":\"{animal}\",\"frame_count\":{frames.size},"
-    + "\"fps\":{decimal(recording.rate.millihertz)}"
+  fps = decimal(recording.rate.millihertz)
   for start in 0..max(frames.size, 1) by piece_size {
     end = min(start + piece_size, frames.size)
-    fields = "{header},\"start\":{start},\"frames\":[{frames[start..end].join(",")}]"
-    expect send("lab", request(1, "upload", fields))
+    line = upload(animal, "[{frames[start..end].join(",")}]", fps, start, frames.size)
+    expect send(connection, line)
       == "\{\"id\":1,\"done\":\{\"frames\":{end},\"stored\":{end == frames.size}}}"
   }
 }
@@ -1094,43 +1076,21 @@ fn expected_result(
     + "\"longest_visit\":{seconds(recording, totals.visits.longest)},\"first_visit_at\":{first}}}"
 }
 
-// Takes one animal's pages off the front of a reply to `spans`, and gives an answer for each frame.
-fn read_spans(edit replies: List<Text>, animal: Str) -> List<Bool?> {
-  var answers = List<Bool?>()
-  loop {
-    reply = replies.remove(0)
-    page = json.parse(reply)
-    expect page.at("result").at("animal").text() == animal
-    for span in page.at("result").at("spans").items() {
-      answer: Bool? = match span.at("verdict").text() {
-        "inside" => true
-        "outside" => false
-        "unknown" => none
-        else => panic("there are three verdicts")
-      }
-
-      (start, end) = (span.at("start").int(), span.at("end").int())
-      expect start == answers.size and start < end
-      expect start == 0 or answers[start - 1] != answer
-      answers.grow_to(end, answer)
-    }
-
-    if not page.at("result").at("more").bool() { return answers }
-  }
+fn mark_of(answer: Bool?) -> Text {
+  if answer is none { "?" } else if answer == true { "#" } else { "." }
 }
 
 // Runs `measure` and `spans` together, and releases their handle as soon as they have begun.
 fn expect_replies_of_model(question: Question, recordings: [Recording], piece_size: Int) {
   rate = recordings[0].rate
-  for at, recording in reverse recordings { upload_in_pieces("m{at}", recording, piece_size) }
+  for at, recording in reverse recordings { store_in_pieces("lab", "m{at}", recording, piece_size) }
   handle = ask("a", question, rate)
-  list_spans = request(3, "spans", "\"of\":{handle}," + `"group":"control"`)
-  replies = send_all("a", [measure(2, handle), list_spans, release(handle)])
+  replies = send_all("a", [measure(2, handle), list_spans(3, handle), release(handle)])
 
   var results = replies_to(2, replies), pages = replies_to(3, replies)
   for at, recording in recordings {
-    answers = read_spans(edit pages, "m{at}")
-    expect answers == question.answers(rate, recording)
+    answers = question.answers(rate, recording)
+    expect read_spans(edit pages, "m{at}") == answers.map(mark_of).join("")
     expect results.remove(0) == expected_result("m{at}", question, rate, recording, answers)
   }
 
@@ -1175,7 +1135,7 @@ test "an invalid request is refused, and the connection carries on" with scenari
       upload("m1", "[[0]]"),
       upload("", "[]"),
       upload("m1", `[],"color":"brown"`),
-      request(1, "upload", `"group":"control","animal":"m1","fps":0,"frames":[]`),
+      upload("m1", "[]", fps: "0"),
       `{"id":1,"call":"dance"}`,
       `{"id":1}`,
     ]

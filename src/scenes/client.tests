@@ -9,10 +9,31 @@ pub fn request(id: Int, call: Str, fields: Str) -> Text {
   "\{\"id\":{id},\"call\":\"{call}\",{fields}}"
 }
 
-// A request to upload a track of one frame a second to the group "control".
-pub fn upload(animal: Str, frames: Str) -> Text {
-  request(1, "upload", `"group":"control","fps":1,` + "\"animal\":\"{animal}\",\"frames\":{frames}")
+// Every track is in the group "control". `frames` is a JSON list.
+pub fn upload(
+  animal: Str,
+  frames: Str,
+  fps: Str = "1",
+  start: Int? = none,
+  frame_count: Int? = none,
+) -> Text {
+  var fields = "\"group\":\"control\",\"animal\":\"{animal}\",\"fps\":{fps},\"frames\":{frames}"
+  if start is some(first) { fields.add(",\"start\":{first}") }
+  if frame_count is some(count) { fields.add(",\"frame_count\":{count}") }
+  request(1, "upload", fields)
 }
+
+// Part of a track of four frames.
+pub fn piece(animal: Str, start: Int, frames: Str) -> Text {
+  upload(animal, frames, start: start, frame_count: 4)
+}
+
+// Writes a list of frames, from each one's x, or a dash where it's lost.
+pub fn along_x(xs: Str) -> Text {
+  "[{xs.words().map(x => if x == "-" { "null" } else { "[{x},0]" }).join(",")}]"
+}
+
+pub fn list_tracks(id: Int) -> Text { request(id, "tracks", `"group":"control"`) }
 
 pub fn remove(animal: Str) -> Text {
   request(1, "remove", `"group":"control",` + "\"animal\":\"{animal}\"")
@@ -20,8 +41,16 @@ pub fn remove(animal: Str) -> Text {
 
 pub fn release(handle: Int) -> Text { request(1, "release", "\"handle\":{handle}") }
 
-pub fn measure(id: Int, handle: Int) -> Text {
-  request(id, "measure", "\"of\":{handle}," + `"group":"control"`)
+pub fn measure(id: Int, handle: Int, animal: Str? = none) -> Text {
+  request(id, "measure", query(handle, animal))
+}
+
+pub fn list_spans(id: Int, handle: Int, animal: Str? = none) -> Text {
+  request(id, "spans", query(handle, animal))
+}
+
+fn query(handle: Int, animal: Str?) -> Text {
+  "\"of\":{handle},\"group\":\"control\"" + (animal.map(name => ",\"animal\":\"{name}\"") else "")
 }
 
 pub fn cancel(measurement: Int) -> Text { request(1, "cancel", "\"measurement\":{measurement}") }
@@ -45,6 +74,9 @@ pub fn send_unread(connection: Str, lines: [Text]) {
   _ = write_bytes(connection, lines.map(line => line + "\n").join(""), 0s)
   wait(1s)
 }
+
+// Sends an upload that has to complete a track.
+pub fn store(connection: Str, line: Str) { expect send(connection, line).contains(`"stored":true`) }
 
 // Makes a condition, and returns its handle.
 pub fn create(connection: Str, call: Str, fields: Str) -> Int {
@@ -83,23 +115,44 @@ pub fn expect_whole_stream(replies: [Text], animals: [Text], inside: Int) {
   expect json.parse(replies[animals.size]).at("done").at("animals").int() == animals.size
 }
 
-// Draws an animal's frames, with # for inside, a dot for outside and ? for unknown.
-pub fn draw(connection: Str, handle: Int, animal_at: Int = 0) -> Text {
-  replies = send_all(connection, [request(2, "spans", "\"of\":{handle}," + `"group":"control"`)])
+// Takes one animal's pages off the front of the replies to `spans`, and draws its frames, with #
+// for inside, a dot for outside and ? for unknown.
+pub fn read_spans(edit replies: List<Text>, animal: Str) -> Text {
   var drawing = ""
-  for span in json.parse(replies[animal_at]).at("result").at("spans").items() {
-    mark = match span.at("verdict").text() {
-      "inside" => "#"
-      "outside" => "."
-      else => "?"
+  loop {
+    reply = replies.remove(0)
+    page = json.parse(reply)
+    expect page.at("result").at("animal").text() == animal
+    for span in page.at("result").at("spans").items() {
+      mark = match span.at("verdict").text() {
+        "inside" => "#"
+        "outside" => "."
+        "unknown" => "?"
+        else => panic("there are three verdicts")
+      }
+
+      (start, end) = (span.at("start").int(), span.at("end").int())
+      expect start == drawing.size and start < end
+      expect not drawing.ends_with(mark)
+      drawing.add(mark.repeat(end - start))
     }
 
-    drawing.add(mark.repeat(span.at("end").int() - span.at("start").int()))
+    if not page.at("result").at("more").bool() { return drawing }
   }
-
-  drawing
 }
 
-pub fn expect_totals(connection: Str, handle: Int, totals: Str, animal_at: Int = 0) {
-  expect send_all(connection, [measure(2, handle)])[animal_at].contains(totals)
+// ## Asking about one animal
+
+// Asks about the whole group, and returns the results for that animal.
+fn results_for(connection: Str, line: Str, animal: Str) -> List<Text> {
+  send_all(connection, [Text(line)]).filter(reply => reply.contains("\"animal\":\"{animal}\""))
+}
+
+pub fn draw(connection: Str, handle: Int, animal: Str = "m1") -> Text {
+  var pages = results_for(connection, list_spans(2, handle), animal)
+  read_spans(edit pages, animal)
+}
+
+pub fn expect_totals(connection: Str, handle: Int, totals: Str, animal: Str = "m1") {
+  expect results_for(connection, measure(2, handle), animal)[0].contains(totals)
 }
