@@ -83,6 +83,10 @@ pub fn create(connection: Str, call: Str, fields: Str) -> Int {
   json.parse(send(connection, request(1, call, fields))).at("done").at("handle").int()
 }
 
+pub fn create_probe(connection: Str) -> Int {
+  create(connection, "circle", `"center":[0,0],"radius":1`)
+}
+
 // Uploads enough animals that their results can't all be sent unless the client reads.
 pub fn upload_large_group(connection: Str) -> List<Text> {
   animals = List.filled_by(900, number => "{"m".repeat(90)}{number.zero_pad(3)}")
