@@ -28,6 +28,11 @@ pub fn piece(animal: Str, start: Int, frames: Str) -> Text {
   upload(animal, frames, start: start, frame_count: 4)
 }
 
+// Writes a number of thousandths with three decimal places.
+pub fn decimal(thousandths: Int) -> Text {
+  "{thousandths / 1000}.{(thousandths % 1000).zero_pad(3)}"
+}
+
 // Writes a list of frames, from each one's x, or a dash where it's lost.
 pub fn along_x(xs: Str) -> Text {
   "[{xs.words().map(x => if x == "-" { "null" } else { "[{x},0]" }).join(",")}]"
