@@ -5,9 +5,10 @@ import tasks
 import server/slots
 import ./condition { Condition }
 import ./handles { Handles }
+import ./ledger { Share }
 import ./library { Library }
 import ./measurement { gaps_for, measure }
-import ./memory { Share }
+import ./memory
 import ./refusal { Refusal }
 import ./replies
 import ./spans
@@ -17,16 +18,8 @@ import ./track { Track }
 // This limits a connection's share of the memory and the cores.
 const max_animals_at_once = 4
 
+// memory.span_page_bytes has to cover this many.
 const spans_in_reply = 1000
-
-// A job's tasks hold this much besides their stacks, mostly in lists of its tracks.
-const job_bytes = 32 << 10
-
-// A page of spans, and the copies of its reply on their way to the socket.
-const page_bytes = 256 << 10
-
-// A track that needs no more than this never waits for memory.
-const small_work_bytes = 1 << 20
 
 // A job waits for a turn before each animal, so a short one isn't stuck behind whole groups.
 shared port Turns = semaphore.Semaphore
@@ -92,7 +85,7 @@ fn stream(job: Job) {
     post_totals.calls.size + post_spans.calls.size == job.tracks.size
   }
 
-  _room = reserve(job_bytes)
+  _room = reserve(memory.job_bytes)
   for track in job.tracks {
     semaphore.with_permit(Turns, () => match job.report {
       :totals => post_totals(job.id, job.condition, track.value)
@@ -155,7 +148,7 @@ fn post_spans(id: Int, condition: Condition, track: Track) {
       and page.end == track.frames.size
   }
 
-  _room = reserve(page_bytes)
+  _room = reserve(memory.span_page_bytes)
 
   // `Frozen.of` needs room for a second list, and from then on the runtime counts the verdicts.
   bytes = max(condition.peak_lists(), 2) * track.frames.size
@@ -172,18 +165,18 @@ fn post_spans(id: Int, condition: Condition, track: Track) {
 }
 
 fn post(reply: Str) {
-  if not Streams.changes().wait_until(forever, () => Streams.has_room()) { fail Refusal.canceled }
+  if not Streams.changes().wait_until(forever, () => Streams.can_post()) { fail Refusal.canceled }
   Streams.post(reply)
 }
 
 // Runs work that needs that many bytes, where a verdict takes one. Large work queues for half of
 // the room, so that it leaves some for uploads and isn't refused just for coming all at once.
 inline fn compute<R: Copy + Owned>(bytes: Size, work: pure fn() -> R allowing tasks.Pauses) -> R {
-  if bytes <= small_work_bytes { return compute_now(bytes, work) }
+  if bytes <= memory.small_work_bytes { return compute_now(bytes, work) }
   slots.run_when_free_by_size(
     "judging",
     bytes,
-    memory.room_for_work() / 2,
+    memory.large_work_quota(),
     forever,
     () => compute_now(bytes, work),
   ) else fail Refusal.canceled

@@ -18,8 +18,9 @@ claim never uses Groups.remove except [Session.answer]
 claim never uses Streams.open except [Session.answer]
 claim never uses Streams.cancel except [Session.answer]
 
-// By itself, this overlooks unfinished uploads.
-claim never uses config.has_memory_for_growth except [memory.has_room]
+// By itself, this overlooks all that's in the ledger: unfinished uploads, long lines and
+// measurements.
+claim never uses config.has_memory_for_growth except [memory.fits_as_data]
 
 data Options is cli.Cli {
   listen: net.Address,  // where analysis tools connect

@@ -1,64 +1,79 @@
-// Whether there's room for more data, or for more work.
+// The memory budget: what each thing takes, and whether there's room for it.
 //
-// Once 75% of the memory is in use, the runtime stops any task that needs a few megabytes, and a
-// connection's task takes its handles with it. So all that's large asks for room first. The
-// runtime's own tests count stored tracks, handles and other Frozen values, but not what a task
-// holds for itself, so those sizes are kept in a ledger.
+// Once 75% of the memory limit is in use, the runtime stops any task that needs a few megabytes,
+// and a connection's task takes its handles with it. So all that's large asks for room first:
+// - Data, which is tracks, uploads and handles, is taken until 70% is in use.
+// - Work, which is measurements and long lines, is taken until 72% is in use. So a server that's
+//   full of data has about 2% left to work in, and a measurement that needs more is `stopped`.
+// - The 3% from there to 75% is for what connections hold without asking.
 import runtime
 import serving
 import server/config
+import ./ledger { Share }
 
-// Data may fill 70%, so a full server can still work. The other 3% is for what connections hold
-// without asking, which is talk.stet's `memory_per_connection`.
+// The 70% is the server library's, and the 75% is the runtime's.
 const work_percent = 72
 
-const page_size = 4096
+// ## What a connection holds without asking
 
-shared port Shares = Ledger { open, resize, close, total }
+// There's a connection for each 8 MB of the limit, and each may hold about 3% of that.
+const limit_per_connection = 8 << 20
+pub const bytes_per_connection = 256 << 10
 
-default Shares = Ledger {}
+// A line of this size is read however little memory there is. A longer one comes in such parts.
+pub const short_line_size = 16 << 10
 
-type Ledger { sizes: Map<Int, Size> = Map(), sum: Int = 0, next_id: Int = 0 }
+// Measurements pause while this much is unsent, so a slow reader doesn't fill the server's memory.
+pub const full_outbox_size = 64 << 10
 
-fn Ledger.open(edit self) -> Int {
-  @next_id += 1
-  @next_id
+pub fn max_connections() -> Int? {
+  runtime.read(:memory_limit).map(limit => max(limit / limit_per_connection, 1))
 }
 
-fn Ledger.resize(edit self, id: Int, bytes: Size) {
-  @sum += bytes - (@sizes.get(id) else 0)
-  @sizes[id] = bytes
-}
+// ## Data
 
-fn Ledger.close(edit self, id: Int) { @sum -= @sizes.swap_remove(id) else 0 }
+// A frame takes 9 bytes. An upload's list of them may be half empty, and is copied once at the end.
+pub const held_bytes_per_frame = 2 * 9
+pub const peak_bytes_per_frame = 3 * 9
 
-fn Ledger.total(self) -> Int { @sum }
+pub fn fits_as_data(bytes: Int = 0) -> Bool { config.has_memory_for_growth(ledger.total() + bytes) }
 
-// Memory that counts as used until this is dropped, however its connection ends.
-pub unique type Share { id: Int } cleanup Shares.close(id)
+// ## Work
 
-pub fn Share.new() -> Share { Share { id: Shares.open() } }
+// A long line's list may be half empty.
+pub const held_bytes_per_line_byte = 2
 
-pub fn Share.resize(self, bytes: Size) { Shares.resize(@id, bytes) }
+// The most that parsing and answering a line takes, as for an `all` of [1,1,…].
+pub const parsed_bytes_per_line_byte = 14
 
-// Returns true if that many more bytes of data fit.
-pub fn has_room(bytes: Int = 0) -> Bool { config.has_memory_for_growth(Shares.total() + bytes) }
+// A measurement's tasks hold this much besides their stacks, mostly in lists of its tracks.
+pub const job_bytes = 32 << 10
 
-// For work that's over before any other task runs. Longer work has to `reserve` its room.
-pub fn has_room_for_work(bytes: Size) -> Bool {
-  not serving.lasts_past(work_percent, (Shares.total() + bytes).ceil_div(page_size))
+// A page of spans, and the copies of its reply on their way to the socket.
+pub const span_page_bytes = 256 << 10
+
+// Judging a track takes a byte for each verdict. If that comes to no more than this, it never
+// waits for memory.
+pub const small_work_bytes = 1 << 20
+
+const runtime_page_size = 4096
+
+// The answer only lasts until another task runs, so longer work has to `reserve` its room.
+pub fn fits_as_work(bytes: Size) -> Bool {
+  not serving.lasts_past(work_percent, (ledger.total() + bytes).ceil_div(runtime_page_size))
 }
 
 // Returns room for work that will end, or none if it doesn't fit.
 pub fn reserve(bytes: Size) -> Share? {
-  if not has_room_for_work(bytes) { return none }
+  if not fits_as_work(bytes) { return none }
   share = Share.new()
   share.resize(bytes)
   share
 }
 
-// The bytes that data leaves for work, whether or not they're reserved.
-pub fn room_for_work() -> Size {
-  limit = runtime.read(:memory_limit) else return Size.max_items()
-  max(limit / 100 * work_percent - (runtime.read(:memory_long_lived) else 0), 0)
+// What large work may hold at once: half of what stored data leaves, so that uploads have some too.
+// It leaves out the ledger, which holds that very work.
+pub fn large_work_quota() -> Size {
+  limit = runtime.read(:memory_limit) else return Size.max_items() / 2
+  max(limit / 100 * work_percent - (runtime.read(:memory_long_lived) else 0), 0) / 2
 }

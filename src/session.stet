@@ -117,7 +117,7 @@ fn stillness(limit: SpeedLimit) -> Condition {
 }
 
 fn Session.create(edit self, id: Int, condition: Condition) -> Text {
-  if not memory.has_room() { fail Refusal.out_of_memory }
+  if not memory.fits_as_data() { fail Refusal.out_of_memory }
   replies.done(id, replies.Created { handle: @handles.add(condition) })
 }
 
@@ -186,7 +186,7 @@ fn Session.add_piece(edit self, piece: Piece) -> replies.Uploaded {
 
   if piece.start == 0 { @upload = Upload.new(header) }
   edit upload = @upload else fail Refusal.out_of_order
-  if not upload.has_room() {
+  if not upload.can_finish() {
     @upload = none  // If they were kept, uploads could each hold the room that the others need.
     fail Refusal.out_of_memory
   }

@@ -7,12 +7,10 @@ must only panic explicitly
 import tasks
 import ./condition { Condition }
 import ./group { Tracks }
+import ./memory
 import ./refusal { Refusal }
 
 pub const max_open = 256
-
-// Measurements pause while this much is unsent, so a slow reader doesn't fill the server's memory.
-const full_outbox_size = 64 << 10
 
 // What the client is sent for each animal.
 pub type Report = totals | spans
@@ -27,7 +25,7 @@ pub shared port Streams = OpenStreams {
   cancel,
   is_canceled,
   next_job,
-  has_room,
+  can_post,
   post,
   close,
   has_output,
@@ -104,7 +102,7 @@ pub fn OpenStreams.next_job(edit self) -> Job? {
 
 pub fn OpenStreams.is_canceled(self, id: Int) -> Bool { @canceled_ids.has(id) }
 
-pub fn OpenStreams.has_room(self) -> Bool { @outbox.size < full_outbox_size }
+pub fn OpenStreams.can_post(self) -> Bool { @outbox.size < memory.full_outbox_size }
 
 pub fn OpenStreams.post(edit self, reply: Str) {
   claim @outbox == old @outbox + reply

@@ -1,10 +1,10 @@
 // Handles one connection: it reads each line, and sends the replies.
 import net
-import runtime
 import tasks
 import server/listener
 import ./jobs
 import ./long_line { LongLine }
+import ./memory { short_line_size }
 import ./replies
 import ./requests { NotARequest, Request }
 import ./session { Session }
@@ -13,23 +13,17 @@ import ./streaming { Streams }
 const max_line_size = 1 << 20
 const probe_interval = 1s
 
-// A line of this size is read however little memory there is. A longer one comes in such parts.
-const short_line_size = 16 << 10
-
-// The memory limit divided by this is the most connections.
-const limit_per_connection = 8 << 20
-
 pub fn options() -> listener.Options {
   listener.Options {
-    max_connections: runtime.read(:memory_limit).map(limit => max(limit / limit_per_connection, 1)),
+    max_connections: memory.max_connections(),
     idle_timeout: forever,  // Handles end with their connection, so it has to outlast a long pause.
     read_timeout: 60s,
     shutdown_timeout: 10s,
     files_per_connection: 0,
 
-    // All that's larger asks for its own room. The listener counts this much for each unfinished
-    // line, and closes those connections if it comes to an eighth of the memory.
-    memory_per_connection: 256 << 10,
+    // The listener counts this much for each unfinished line, and closes those connections if it
+    // comes to an eighth of the memory.
+    memory_per_connection: memory.bytes_per_connection,
   }
 }
 

@@ -1,12 +1,9 @@
 // A track that's arriving in pieces, since a long one doesn't fit in a line.
 import ./geometry { Point }
-import ./memory { Share }
+import ./ledger { Share }
+import ./memory { held_bytes_per_frame, peak_bytes_per_frame }
 import ./refusal { Refusal }
 import ./track { FrameCount, Millihertz, Name, Track }
-
-// A frame takes 9 bytes. The list of them may be half empty, and is copied once at the end.
-const held_bytes_per_frame = 2 * 9
-const peak_bytes_per_frame = 3 * 9
 
 // Every piece repeats this, so that it can't be added to the wrong track.
 pub data Header { group: Name, animal: Name, rate: Millihertz, frame_count: FrameCount }
@@ -24,9 +21,10 @@ pub fn Upload.new(header: Header) -> Upload {
   Upload { header, share: Share.new() }
 }
 
-// Whether the rest of it fits in memory, beside what other uploads have sent so far.
-pub fn Upload.has_room(self) -> Bool {
-  memory.has_room(peak_bytes_per_frame * @header.frame_count - held_bytes_per_frame * @frames.size)
+// Whether the rest of it fits in memory. What it holds so far is in the ledger already.
+pub fn Upload.can_finish(self) -> Bool {
+  held = held_bytes_per_frame * @frames.size
+  memory.fits_as_data(peak_bytes_per_frame * @header.frame_count - held)
 }
 
 // `start` is the number of the piece's first frame.

@@ -4,7 +4,7 @@ import random
 import server/scenarios { close }
 import /src/main { with_server }
 import ./client {
-  decimal, along_x, create, draw, error_of, expect_totals, measure, request, send_all, store,
+  along_x, create, decimal, draw, error_of, expect_totals, measure, request, send_all, store,
   upload,
 }
 
