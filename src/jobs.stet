@@ -2,10 +2,8 @@
 import cores
 import semaphore
 import tasks
-import server/slots
 import ./condition { Condition }
 import ./handles { Handles }
-import ./ledger { Share }
 import ./library { Library }
 import ./measurement { gaps_for, measure }
 import ./memory
@@ -85,7 +83,7 @@ fn stream(job: Job) {
     post_totals.calls.size + post_spans.calls.size == job.tracks.size
   }
 
-  _room = reserve(memory.job_bytes)
+  _room = memory.reserve(memory.job_bytes)
   for track in job.tracks {
     semaphore.with_permit(Turns, () => match job.report {
       :totals => post_totals(job.id, job.condition, track.value)
@@ -114,6 +112,7 @@ fn post_totals(id: Int, condition: Condition, track: Track) {
 
   claim if succeeds { Streams.post.calls.size == 1 }
 
+  // A verdict takes one byte.
   measured = compute(
     condition.peak_lists() * track.frames.size,
     () => measure(track.frames, condition.judge(track), gaps_for(condition, track.rate)),
@@ -148,7 +147,7 @@ fn post_spans(id: Int, condition: Condition, track: Track) {
       and page.end == track.frames.size
   }
 
-  _room = reserve(memory.span_page_bytes)
+  _room = memory.reserve(memory.span_page_bytes)
 
   // `Frozen.of` needs room for a second list, and from then on the runtime counts the verdicts.
   bytes = max(condition.peak_lists(), 2) * track.frames.size
@@ -169,30 +168,7 @@ fn post(reply: Str) {
   Streams.post(reply)
 }
 
-// Runs work that needs that many bytes, where a verdict takes one. Large work queues for half of
-// the room, so that it leaves some for uploads and isn't refused just for coming all at once.
+// Runs work that needs that many bytes on any free core.
 inline fn compute<R: Copy + Owned>(bytes: Size, work: pure fn() -> R allowing tasks.Pauses) -> R {
-  if bytes <= memory.small_work_bytes { return compute_now(bytes, work) }
-  slots.run_when_free_by_size(
-    "judging",
-    bytes,
-    memory.large_work_quota(),
-    forever,
-    () => compute_now(bytes, work),
-  ) else fail Refusal.canceled
-}
-
-inline fn compute_now<R: Copy + Owned>(
-  bytes: Size,
-  work: pure fn() -> R allowing tasks.Pauses,
-) -> R {
-  _room = reserve(bytes)
-  cores.compute(work) else fail Refusal.canceled
-}
-
-fn reserve(bytes: Size) -> Share {
-  memory.reserve(bytes) else {
-    Log.line("a measurement was stopped: there's no room for its {bytes} bytes")
-    fail Refusal.stopped
-  }
+  memory.with_room(bytes, () => cores.compute(work) else fail Refusal.canceled)
 }

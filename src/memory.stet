@@ -9,7 +9,9 @@
 import runtime
 import serving
 import server/config
+import server/slots
 import ./ledger { Share }
+import ./refusal { Refusal }
 
 // The 70% is the server library's, and the 75% is the runtime's.
 const work_percent = 72
@@ -54,7 +56,7 @@ pub const span_page_bytes = 256 << 10
 
 // Judging a track takes a byte for each verdict. If that comes to no more than this, it never
 // waits for memory.
-pub const small_work_bytes = 1 << 20
+const small_work_bytes = 1 << 20
 
 const runtime_page_size = 4096
 
@@ -63,17 +65,39 @@ pub fn fits_as_work(bytes: Size) -> Bool {
   not serving.lasts_past(work_percent, (ledger.total() + bytes).ceil_div(runtime_page_size))
 }
 
-// Returns room for work that will end, or none if it doesn't fit.
-pub fn reserve(bytes: Size) -> Share? {
-  if not fits_as_work(bytes) { return none }
+// Returns room for a measurement, or stops it if that doesn't fit.
+pub fn reserve(bytes: Size) -> Share {
+  if not fits_as_work(bytes) {
+    Log.line("a measurement was stopped: there's no room for its {bytes} bytes")
+    fail Refusal.stopped
+  }
+
   share = Share.new()
   share.resize(bytes)
   share
 }
 
+// Runs part of a measurement with that much reserved. Large work first queues for its quota, so
+// that it isn't stopped just for coming all at once.
+pub inline fn with_room<R>(bytes: Size, work: fn() -> R fails Refusal) -> R {
+  if bytes <= small_work_bytes { return with_reserved(bytes, work) }
+  slots.run_when_free_by_size(
+    "judging",
+    bytes,
+    large_work_quota(),
+    forever,
+    () => with_reserved(bytes, work),
+  ) else fail Refusal.canceled
+}
+
+inline fn with_reserved<R>(bytes: Size, work: fn() -> R fails Refusal) -> R {
+  _room = reserve(bytes)
+  work()
+}
+
 // What large work may hold at once: half of what stored data leaves, so that uploads have some too.
 // It leaves out the ledger, which holds that very work.
-pub fn large_work_quota() -> Size {
+fn large_work_quota() -> Size {
   limit = runtime.read(:memory_limit) else return Size.max_items() / 2
   max(limit / 100 * work_percent - (runtime.read(:memory_long_lived) else 0), 0) / 2
 }
