@@ -83,7 +83,7 @@ Each result's `seconds` is the time frozen after all of that animal's touches. B
 
 ## The protocol
 
-Each request and each reply is a line of JSON. A request has a whole-number `id` of your choosing, a `call` and that call's fields. It ends with one reply that has its `id` and either `done`, or an `error` and a `message`. The error is `invalid` for a missing, unknown or out-of-range field, and src/refusal.stet lists the others. A line that isn't valid JSON gets `not_a_request`, with a message that says where, and closes the connection. So does a line with no `id`. One that's too long, or has a running measurement's `id`, also gets an error with no `id`, and closes it. If you close your sending side while a measurement runs, a reply may begin with spaces: the server sends one for each second of waiting, to see that you're still there.
+Each request and each reply is a line of JSON. A request has a whole-number `id` of your choosing, a `call` and that call's fields. It ends with one reply that has its `id` and either `done`, or an `error` and a `message`. The error is `invalid` for a missing, unknown or out-of-range field, and src/refusal.stet lists them all. A line that isn't valid JSON gets `not_a_request`, with a message that says where, and closes the connection. So does a line with no `id`. One that's too long, or has a running measurement's `id`, also gets an error with no `id`, and closes it. If you close your sending side while a measurement runs, a reply may begin with spaces: the server sends one for each second of waiting, to see that you're still there.
 
 Lengths are in millimeters and times in seconds, and every number is rounded to three decimal places. A position is `[x, y]`. Frames count from 0, and frame n is at n / fps seconds.
 

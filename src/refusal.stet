@@ -1,5 +1,9 @@
-// Why a request wasn't carried out. A client gets the case's name and its message.
+// Every error that a client can get. It's sent the case's name and its message, unless the parser
+// has a message that says where the line is wrong.
+
+// Why a request wasn't carried out. The connection carries on.
 pub table Refusal       | message: Str {
+  invalid               | "a field is missing, unknown or out of range"
   no_such_group         | "there is no group of that name"
   no_such_animal        | "the group has no track for that animal"
   no_such_handle        | "this connection has no such handle"
@@ -17,4 +21,13 @@ pub table Refusal       | message: Str {
   canceled              | "the measurement was canceled"
   stopped               | "the measurement failed, and the server's log says why"
   out_of_memory         | "the server is short of memory"
+}
+
+// Why the server closes a connection.
+pub table Goodbye | message: Str {
+  not_a_request   | "a line must be a JSON object with a whole number as its id"
+  id_in_use       | "a running measurement has that id"
+  line_too_long   | "a line may have 1048576 bytes"
+  server_full     | "the server has no room for this connection"
+  shutting_down   | "the server is shutting down"
 }

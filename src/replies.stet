@@ -1,7 +1,7 @@
 // What the server sends. Each reply is one line, which holds a JSON object.
 import json { Json }
 import ./measurement { Measurement }
-import ./refusal { Refusal }
+import ./refusal { Goodbye, Refusal }
 import ./spans { Span }
 import ./track { Track }
 
@@ -95,11 +95,11 @@ pub fn done<T: Json>(id: Int, take answer: T) -> Text { line(Done { id, done: an
 // A reply that more will follow.
 pub fn result<T: Json>(id: Int, take item: T) -> Text { line(Result { id, result: item }) }
 
-pub fn refused(id: Int, refusal: Refusal) -> Text {
-  line(Failed { id, error: refusal.name, message: refusal.message })
+pub fn refused(id: Int, refusal: Refusal, why: Str? = none) -> Text {
+  line(Failed { id, error: refusal.name, message: why else refusal.message })
 }
 
-pub fn invalid(id: Int, why: Str) -> Text { line(Failed { id, error: "invalid", message: why }) }
-
 // The last line of a connection that the server closes. It belongs to no request.
-pub fn goodbye(error: Str, message: Str) -> Text { line(Failed { id: none, error, message }) }
+pub fn goodbye(reason: Goodbye, why: Str? = none) -> Text {
+  line(Failed { id: none, error: reason.name, message: why else reason.message })
+}

@@ -68,18 +68,14 @@ pub type Body = call(Call) | invalid(why: Text, is_upload: Bool) | unread(is_upl
 data ValidLine is Json { id: Int, call: format.Flat<Call> }
 data AnyLine is Json { id: Int }
 
-// The line isn't JSON, or doesn't even have an id.
-pub data NotARequest { why: Text }
-
-const needs_id = "a line must be a JSON object with a whole number as its id"
+// The line isn't JSON, or doesn't even have an id. `why` is given for the first.
+pub data NotARequest { why: Text? = none }
 
 pub fn parse(line: [u8]) -> Request {
   // An unknown field is an error, since skipping a misspelled one would measure the wrong thing.
   valid = json.decode_strict<ValidLine>(line) catch e {
     AnyLine { id } = json.decode<AnyLine>(line) catch flaw {
-      fail NotARequest {
-        why: if flaw.cause == :not_json { not_json(line, flaw) } else { needs_id },
-      }
+      fail NotARequest { why: if flaw.cause == :not_json { not_json(line, flaw) } else { none } }
     }
 
     return Request { id, body: :invalid(e.public_message(), Skim.of(line).is_upload) }
@@ -97,5 +93,5 @@ fn not_json(line: [u8], flaw: json.Error) -> Text {
 
 // For a line that there was no room to parse.
 pub fn unread(skim: Skim) -> Request {
-  Request { id: skim.id else fail NotARequest { why: needs_id }, body: :unread(skim.is_upload) }
+  Request { id: skim.id else fail NotARequest {}, body: :unread(skim.is_upload) }
 }

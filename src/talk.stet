@@ -5,6 +5,7 @@ import server/listener
 import ./jobs
 import ./long_line { LongLine }
 import ./memory { short_line_size }
+import ./refusal { Goodbye }
 import ./replies
 import ./requests { NotARequest, Request }
 import ./session { Session }
@@ -40,15 +41,13 @@ fn serve_requests(edit connection: listener.Connection) {
     // speaking some other protocol, or would take the answer for its running measurement's.
     request = read_request(edit connection) catch e {
       return match e {
-        NotARequest(line) => connection.send(replies.goodbye("not_a_request", line.why))
+        NotARequest(line) => connection.send(replies.goodbye(:not_a_request, line.why))
         listener.EndReason(:closed) => send_remaining_results(edit connection)
         listener.EndReason(reason) => fail reason
       }
     }
 
-    if Streams.is_open(request.id) {
-      return connection.send(replies.goodbye("id_in_use", "a running measurement has that id"))
-    }
+    if Streams.is_open(request.id) { return connection.send(replies.goodbye(:id_in_use)) }
 
     if reply_to(edit session, request) is some(reply) { connection.send(reply) }
   }
@@ -95,7 +94,7 @@ fn reply_to(edit session: Session, take request: Request) -> Text? {
 
   if request.body is :invalid(_, true) | :unread(true) { session.drop_upload() }
   match request.body {
-    :invalid(why, _) => replies.invalid(request.id, why)
+    :invalid(why, _) => replies.refused(request.id, :invalid, why)
     :unread(_) => replies.refused(request.id, :out_of_memory)
     :call(call) => session.answer(request.id, call) catch refusal {
       replies.refused(request.id, refusal)
@@ -127,12 +126,14 @@ fn send_remaining_results(edit connection: listener.Connection) {
 
 // The listener calls this whenever a connection ends, unless handle_connection returned normally.
 pub fn send_goodbye(socket: net.Conn, reason: listener.EndReason) {
-  goodbye = match reason {
-    :full => replies.goodbye("server_full", "the server has no room for this connection")
-    :too_long => replies.goodbye("line_too_long", "a line may have {max_line_size} bytes")
-    :draining => replies.goodbye("shutting_down", "the server is shutting down")
+  goodbye: Goodbye = match reason {
+    :full => :server_full
+    :too_long => :line_too_long
+    :draining => :shutting_down
     :idle | :stopped(_) | :closed | :aborted => return
   }
 
-  _ = Net.write(socket, goodbye)
+  _ = Net.write(socket, replies.goodbye(goodbye))
 }
+
+expect Goodbye.line_too_long.message == "a line may have {max_line_size} bytes"
