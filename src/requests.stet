@@ -2,6 +2,7 @@
 import format
 import json { Json }
 import ./handles { Handle }
+import ./refusal { Refusal }
 import ./skim { Skim }
 import ./track { FrameCount, Name }
 import ./units { FramesPerSecond, Magnitude, Position, Seconds }
@@ -63,7 +64,12 @@ Call is Json {
 }
 
 pub data Request { id: Int, body: Body }
-pub type Body = call(Call) | invalid(why: Text, is_upload: Bool) | unread(is_upload: Bool)
+
+// A line that's invalid, or that there was no room to parse, is refused before it's a Call.
+pub type Body = call(Call) | refused(Refused)
+
+// `why` takes the place of the refusal's own message.
+pub data Refused { refusal: Refusal, why: Text? = none, is_upload: Bool }
 
 data ValidLine is Json { id: Int, call: format.Flat<Call> }
 data AnyLine is Json { id: Int }
@@ -72,16 +78,23 @@ data AnyLine is Json { id: Int }
 pub data NotARequest { why: Text? = none }
 
 pub fn parse(line: [u8]) -> Request {
-  // An unknown field is an error, since skipping a misspelled one would measure the wrong thing.
-  valid = json.decode_strict<ValidLine>(line) catch e {
-    AnyLine { id } = json.decode<AnyLine>(line) catch flaw {
-      fail NotARequest { why: if flaw.cause == :not_json { not_json(line, flaw) } else { none } }
-    }
+  claim if succeeds and result.body is :refused(refused) { refused.refusal == :invalid }
 
-    return Request { id, body: :invalid(e.public_message(), Skim.of(line).is_upload) }
+  // An unknown field is an error, since skipping a misspelled one would measure the wrong thing.
+  valid = json.decode_strict<ValidLine>(line) catch e { return invalid(line, e.public_message()) }
+  Request { id: valid.id, body: :call(valid.call.value) }
+}
+
+// Reads the line twice more, since neither way can do both jobs. Only decoding shows that all of
+// it is JSON, with just one id. But that would fail on a `call` that's repeated or isn't text,
+// while a skim still finds an upload there, as it does in a line that there's no room for.
+fn invalid(line: [u8], why: Str) -> Request {
+  AnyLine { id } = json.decode<AnyLine>(line) catch flaw {
+    fail NotARequest { why: if flaw.cause == :not_json { not_json(line, flaw) } else { none } }
   }
 
-  Request { id: valid.id, body: :call(valid.call.value) }
+  is_upload = Skim.of(line).is_upload
+  Request { id, body: :refused(Refused { refusal: :invalid, why: Text(why), is_upload }) }
 }
 
 // The library's own message would advise a null for each NaN, but a position can't hold one.
@@ -93,5 +106,12 @@ fn not_json(line: [u8], flaw: json.Error) -> Text {
 
 // For a line that there was no room to parse.
 pub fn unread(skim: Skim) -> Request {
-  Request { id: skim.id else fail NotARequest {}, body: :unread(skim.is_upload) }
+  claim if succeeds {
+    result.body is :refused(refused) and refused.refusal == :out_of_memory
+  }
+
+  Request {
+    id: skim.id else fail NotARequest {},
+    body: :refused(Refused { refusal: :out_of_memory, is_upload: skim.is_upload }),
+  }
 }

@@ -7,19 +7,48 @@ import ./library { Groups, Library }
 import ./memory
 import ./refusal { Refusal }
 import ./replies
-import ./requests { Call, Piece, Query, SpeedLimit }
+import ./requests { Call, Piece, Query, Refused, Request, SpeedLimit }
 import ./streaming { Job, Report, Streams }
 import ./units
 import ./upload { Header, Upload }
 import ./zone
 
 // What belongs to one connection, and ends with it.
-pub unique type Session { handles: Handles = Handles.new(), pub readonly upload: Upload? = none }
+pub unique type Session { handles: Handles = Handles.new(), upload: Upload? = none }
 
 pub fn Session.new() -> Session { Session {} }
 
-// Returns the reply, or none if a measurement has begun and will post its own.
-pub fn Session.answer(edit self, id: Int, call: Call) -> Text? fails Refusal {
+// Returns the reply, or none if a measurement has begun and will post its own. It takes the
+// request, so that a large one isn't held while a slow client reads the reply.
+pub fn Session.reply_to(edit self, take request: Request) -> Text? {
+  // Nothing that was sent before an invalid or unread upload is left for a later piece to continue.
+  claim if (old request).body is :refused(refused) {
+    if refused.is_upload and refused.refusal is :invalid | :out_of_memory {
+      @upload is none
+    } else {
+      identical(self, old self)
+    }
+  }
+
+  match request.body {
+    :refused(refused) => @refuse(request.id, refused)
+    :call(call) => @answer(request.id, call) catch refusal {
+      @refuse(request.id, Refused { refusal, is_upload: call is :upload(_) })
+    }
+  }
+}
+
+// Two refusals of a piece drop the upload in progress. A piece that's invalid or unread may have
+// begun another recording, whose later pieces would be taken for the rest of this one. And if
+// uploads were kept when memory is short, each could hold the room that the others need.
+fn Session.refuse(edit self, id: Int, refused: Refused) -> Text {
+  claim identical(@handles, old @handles)
+
+  if refused.is_upload and refused.refusal is :invalid | :out_of_memory { @upload = none }
+  replies.refused(id, refused.refusal, refused.why)
+}
+
+fn Session.answer(edit self, id: Int, call: Call) -> Text? fails Refusal {
   // A handle keeps its meaning until it's released itself.
   claim every handle, meaning in old @handles.conditions {
     (call is :release(release) and release.handle == handle)
@@ -142,14 +171,6 @@ fn Session.job(self, id: Int, report: Report, query: Query) -> Job {
   }
 }
 
-// For a piece that's invalid or unread. It may have begun another recording, whose later pieces
-// would then be taken for the rest of this one.
-pub fn Session.drop_upload(edit self) {
-  claim @upload is none and identical(@handles, old @handles)
-
-  @upload = none
-}
-
 // A piece that starts at frame 0 begins a new upload, in place of any that's unfinished.
 fn Session.add_piece(edit self, piece: Piece) -> replies.Uploaded {
   // What's stored is the whole track that was sent, under the names that it was sent with.
@@ -186,10 +207,7 @@ fn Session.add_piece(edit self, piece: Piece) -> replies.Uploaded {
 
   if piece.start == 0 { @upload = Upload.new(header) }
   edit upload = @upload else fail Refusal.out_of_order
-  if not upload.can_finish() {
-    @upload = none  // If they were kept, uploads could each hold the room that the others need.
-    fail Refusal.out_of_memory
-  }
+  if not upload.can_finish() { fail Refusal.out_of_memory }
 
   frames = piece.frames.map(frame => frame.map(position => units.point(position)))
   upload.add(header, piece.start, frames)

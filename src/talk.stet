@@ -49,7 +49,7 @@ fn serve_requests(edit connection: listener.Connection) {
 
     if Streams.is_open(request.id) { return connection.send(replies.goodbye(:id_in_use)) }
 
-    if reply_to(edit session, request) is some(reply) { connection.send(reply) }
+    if session.reply_to(request) is some(reply) { connection.send(reply) }
   }
 }
 
@@ -82,23 +82,6 @@ fn read_short_line(edit connection: listener.Connection) -> List<u8> {
     send_results(edit connection)
     found = connection.read_line_or(short_line_size, Streams.changes(), () => Streams.has_output())
     if take found is some(line) { return line }
-  }
-}
-
-// It takes the request, so that a large one isn't held while a slow client reads the reply.
-fn reply_to(edit session: Session, take request: Request) -> Text? {
-  // Nothing that was sent before an invalid or unread upload is left for a later piece to continue.
-  claim if (old request).body is :invalid(_, is_upload) | :unread(is_upload) {
-    if is_upload { session.upload is none } else { identical(session, old session) }
-  }
-
-  if request.body is :invalid(_, true) | :unread(true) { session.drop_upload() }
-  match request.body {
-    :invalid(why, _) => replies.refused(request.id, :invalid, why)
-    :unread(_) => replies.refused(request.id, :out_of_memory)
-    :call(call) => session.answer(request.id, call) catch refusal {
-      replies.refused(request.id, refusal)
-    }
   }
 }
 
