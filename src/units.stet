@@ -1,7 +1,7 @@
 // The numbers that clients send, and how they become the whole numbers that the server works in.
 // Each is rounded to three decimal places.
-import ./condition { Milliseconds }
 import ./geometry { Coordinate, Length, Point }
+import ./timing { Milliseconds }
 import ./track { Millihertz }
 
 pub type Millimeters = F64 where -1_000_000.0 <= it <= 1_000_000.0
