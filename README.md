@@ -34,7 +34,7 @@ They are:
 
 ## Scoring freezing
 
-A tracker's jitter looks like movement from one frame to the next, and each lost frame cuts a bout in two. So take the speed `over` a short span, and let a bout survive breaks of up to `max_break`. On a new connection, this finds bouts of at least 2 s under 20 mm/s:
+A tracker's jitter looks like movement from one frame to the next, and each lost frame cuts a bout in two. So take the speed `over` a short interval, and let a bout survive breaks of up to `max_break`. On a new connection, this finds bouts of at least 2 s under 20 mm/s:
 
     {"id":1,"call":"still","speed":20,"over":0.2}
     {"id":2,"call":"bouts","of":1,"at_least":2,"max_break":0.5}
@@ -42,7 +42,7 @@ A tracker's jitter looks like movement from one frame to the next, and each lost
 
 In each result, `seconds` is the time frozen, and `longest_visit` is the most of it in one bout. These values suit a simulated track at 30 frames a second, with 0.3 mm of jitter and dropouts of up to 0.3 s. Check yours against a recording that was scored by hand, and bear in mind that:
 
-- Only the two ends of a span are compared, so **a mouse that goes out and back within a span can count as still.** A span also blurs the ends of a bout by up to half its length.
+- Only the two ends of an interval are compared, so **a mouse that goes out and back within an interval can count as still.** An interval also blurs the ends of a bout by up to half its length.
 - **Make `max_break` at least `over` plus your longest dropout,** since a dropout also hides the speed on each side of it. Here that's 0.2 + 0.3 s, so a bout survives 9 lost frames in a row, and not 10. Take `over` as the whole number of frames that it's rounded to, which is at least one, and round the sum up to 0.001 s. Dropouts with no more than `over` of tracking between them may act as one, from the start of the first to the end of the last.
 - **A larger `max_break` counts more movement as freezing.** A break counts as frozen even if the mouse really moved in it, and it joins rests that are too short by themselves. So a mouse that darts between short rests can score one long freeze. Choose the smallest that covers your dropouts.
 - A lost frame adds no time, even in a bout. With stillness seen on both sides of it, a dropout within the limit costs just its own frames. At either end of a bout it costs up to `over` more. A longer one splits the bout, and so can one that's next to a movement. Whatever is then left with less than 2 s doesn't count at all, so **`seconds` can be short by far more than the share of frames lost.**
@@ -122,7 +122,7 @@ At each frame, a condition is **inside**, **outside** or **unknown**. A lost fra
 
 `at_least`, `lasting`, `over` and `max_break` go from 0 to 10 million seconds. The last two are 0 if they're left out.
 
-**A speed** is taken over a span of k steps, where k is `over` times the track's `fps`, rounded to the nearest whole number, halves up, and at least 1. For frame n, it's the straight distance from frame n − ⌈k/2⌉ to frame n + ⌊k/2⌋, divided by k / `fps`. It's unknown if either of those is lost or beyond the track. So without `over`, it's the step from the frame before, and is unknown at the first frame and just after a gap.
+**A speed** is taken over an interval of k steps, where k is `over` times the track's `fps`, rounded to the nearest whole number, halves up, and at least 1. For frame n, it's the straight distance from frame n − ⌈k/2⌉ to frame n + ⌊k/2⌋, divided by k / `fps`. It's unknown if either of those is lost or beyond the track. So without `over`, it's the step from the frame before, and is unknown at the first frame and just after a gap.
 
 **A bout** is a run of frames inside `of` that lasts at least `at_least`. Neighboring runs are first joined across each break that lasts at most `max_break`, where n frames last n / `fps`. Frames before the first run or after the last are no break. A bout is *sure* if it's found with every frame that's unknown for `of` taken as outside, and *possible* if it's found with them all taken as inside. A tracked frame is inside if it lies in a sure bout, whatever `of` says of it. It's outside if it lies in no possible bout and isn't unknown for `of`. Otherwise it's unknown.
 
@@ -165,8 +165,8 @@ The proofs begin at a request that has been parsed, and end at the values in a r
 
 **Verdicts**
 
-- Every frame of every track gets exactly the verdict that the section on handles gives it, however conditions are combined. That includes bouts with breaks, `after`, and times, spans and speeds at any frame rate, where a speed is taken from a distance that's rounded to 0.001 mm. Turning a bout's `at_least` into a number of frames is only tested.
-- A lost frame is unknown for every condition. `still` is unknown exactly there, and where an end of its span is lost or beyond the track.
+- Every frame of every track gets exactly the verdict that the section on handles gives it, however conditions are combined. That includes bouts with breaks, `after`, and times, intervals and speeds at any frame rate, where a speed is taken from a distance that's rounded to 0.001 mm. Turning a bout's `at_least` into a number of frames is only tested.
+- A lost frame is unknown for every condition. `still` is unknown exactly there, and where an end of its interval is lost or beyond the track.
 - A frame that's inside a `bouts` is inside its `of`, or lies between two such frames with at most `max_break` between them. Raising `max_break` never takes a frame out of that handle's inside frames.
 - A frame is inside an `after` just if it's tracked, and it or a frame at most `lasting` earlier is inside its `of`. So a frame that's inside `of` is inside its `after`, and raising `lasting` never takes a frame out of that handle's inside frames.
 - A circle or a rectangle contains just the points within it. A polygon contains its outline, and the points from which a ray crosses that an odd number of times. A point is near a wall just if some spot on the outline is that close.

@@ -4,12 +4,12 @@
 // can't affect anything that was made from it.
 part condition_judging, condition_lemmas, condition_spec
 
-import ./aftermath { aftermath_verdict, prolong }
+import ./after { after_gets_vaguer, after_verdict, judge_after }
 import ./bouts { bout_verdict, keep_bouts }
 import ./geometry { Length, Point }
 import ./refusal { Refusal }
 import ./timing { Milliseconds, bout_limits, frames_within, steps_in }
-import ./track { Millihertz, Track, has_lost_frames, span_ends }
+import ./track { Millihertz, Track, has_lost_frames, interval_ends }
 import ./verdict { Verdict, is_vaguer, lost_frames_are_unknown }
 import ./zone { Zone }
 
@@ -88,6 +88,6 @@ pub fn Condition.uses_speed(self) -> Bool {
 }
 
 // The most frames that a break may have, if the condition is itself about bouts, or else 0.
-pub fn Condition.max_break(self, rate: Millihertz) -> Size {
+pub fn Condition.max_break_frames(self, rate: Millihertz) -> Size {
   if @rule.value is :bouts(_, _, max_break) { frames_within(max_break, rate) } else { 0 }
 }

@@ -33,11 +33,11 @@ test "a mouse that's found where it was lost isn't known to have been still" {
   expect still(1000).opposite().draw("55??55") == "?.???."
 }
 
-test "a mouse that goes out and back within a span counts as still" {
+test "a mouse that goes out and back within an interval counts as still" {
   expect still(1000, over: 2000).draw("0009000") == "?#.#.#?"
 }
 
-test "a span may be as long as the track" {
+test "an interval may be as long as the track" {
   expect still(1000, over: 4000).draw("00000") == "??#??"
   expect still(1000, over: 5000).draw("00000") == "?????"
   expect still(1000, over: 5000).draw("") == ""
@@ -50,13 +50,13 @@ test "a bout lasts at least as long as was asked" {
   expect moving.bouts(3001).draw("0011234466") == "?........."
 }
 
-test "an aftermath runs on through a gap, whose own frames stay unknown" {
+test "an `after` runs on through a gap, whose own frames stay unknown" {
   expect nest().after(3000).draw("91?99999") == ".#?##?.."
   expect nest().after(1000).draw("91??19") == ".#??##"
   expect nest().after(3000).draw("") == ""
 }
 
-test "a frame is unknown if its aftermath could have begun unseen" {
+test "a frame is unknown for an `after` that could have begun unseen" {
   expect nest().after(2000).draw("9?9999") == ".???.."
   expect nest().after(2000).draw("9?19999") == ".?###.."
   expect nest().after(0).draw("9?19") == ".?#."
@@ -86,14 +86,14 @@ test "the deepest condition can be judged" {
   expect deep.opposite() fails :too_complex
 }
 
-test "neither a span nor a break adds a part" {
+test "neither an interval nor a break adds a part" {
   var deep = still(1000, over: 2000)
   for _ in 0..999 { deep = deep.bouts(1000, max_break: 1000) }
   expect deep.draw("0000") == "?##?"
   expect deep.opposite() fails :too_complex
 }
 
-test "an aftermath adds one part, however long it lasts" {
+test "an `after` adds one part, however long it lasts" {
   var deep = nest()
   for _ in 0..999 { deep = deep.after(10_000_000_000) }
   expect deep.draw("919?9") == ".##?#"

@@ -6,7 +6,7 @@ pub fn Condition.judge(self, track: Track) -> List<Verdict> {
   claim result == @verdicts(track)
   claim lost_frames_are_unknown(track.frames, result)
   claim if @rule.value is :still(_, over) {
-    unknown_just_without_a_span(track.frames, steps_in(over, track.rate), result)
+    unknown_just_without_an_interval(track.frames, steps_in(over, track.rate), result)
   }
 
   claim terminates
@@ -26,7 +26,7 @@ pub fn Condition.judge(self, track: Track) -> List<Verdict> {
     }
     :after(part, lasting) => {
       var verdicts = part.judge(track)
-      prolong(edit verdicts, track.frames, frames_within(lasting, track.rate))
+      judge_after(edit verdicts, track.frames, frames_within(lasting, track.rate))
       verdicts
     }
     :opposite(part) => part.judge(track).map(each => verdict.opposite(each))
@@ -57,13 +57,13 @@ inline fn judge_positions(track: Track, holds: fn(Size, Point) -> Bool) -> List<
 }
 
 fn judge_stillness(track: Track, below: Speed, steps: Size) -> List<Verdict> {
-  claim unknown_just_without_a_span(track.frames, steps, result)
+  claim unknown_just_without_an_interval(track.frames, steps, result)
 
-  // How far the mouse goes in a span at that speed. The product may not fit in an Int.
+  // How far the mouse goes in an interval at that speed. The product may not fit in an Int.
   reach = (i128(below) * 1000 * steps + track.rate - 1) / track.rate
   limit = Int(min(reach, geometry.beyond_reach))
   List.filled_by(track.frames.size, at => {
-    (from, to) = span_ends(track.frames, at, steps) else return Verdict.unknown
+    (from, to) = interval_ends(track.frames, at, steps) else return Verdict.unknown
     Verdict.of(geometry.is_closer(from, to, limit))
   })
 }

@@ -30,7 +30,7 @@ pub proof fn Condition.gets_vaguer(self, damaged: Track, whole: Track) {
       prove every at in 0..whole.frames.size {
         @verdicts(damaged)[at] == :unknown or @verdicts(damaged)[at] == @verdicts(whole)[at]
       } by {
-        aftermath.aftermath_gets_vaguer(
+        after_gets_vaguer(
           damaged.frames,
           whole.frames,
           part.verdicts(damaged),
@@ -50,7 +50,7 @@ pub proof fn Condition.gets_vaguer(self, damaged: Track, whole: Track) {
 }
 
 // Raising `max_break` never takes a frame out of the inside frames.
-pub proof fn Condition.keeps_inside_frames(
+pub proof fn Condition.raising_max_break_keeps_inside_frames(
   self,
   track: Track,
   at_least: Milliseconds,
@@ -99,8 +99,8 @@ pub proof fn Condition.after_keeps_inside_frames(
 pub proof fn Condition.after_is_timely(self, track: Track, lasting: Milliseconds) {
   require @size < max_size
   claim every at in 0..track.frames.size {
-    after = Condition { rule: Frozen.of(:after(self, lasting)), size: @size + 1 }
-    (after.verdicts(track)[at] == :inside)
+    extended = Condition { rule: Frozen.of(:after(self, lasting)), size: @size + 1 }
+    (extended.verdicts(track)[at] == :inside)
       == (track.frames[at] is not none and any seen in 0..=at {
         @verdicts(track)[seen] == :inside and (at - seen) * 1_000_000 <= lasting * track.rate
       })
@@ -110,9 +110,9 @@ pub proof fn Condition.after_is_timely(self, track: Track, lasting: Milliseconds
 // A `bouts` handle's sure bouts can be read back from its verdicts, as `longest_visit` needs.
 pub proof fn Condition.shows_its_bouts(self, track: Track) {
   claim if @sure_bouts(track) is some(in_bout) {
-    bouts.show_their_bouts(@verdicts(track), in_bout, @max_break(track.rate))
+    bouts.show_their_bouts(@verdicts(track), in_bout, @max_break_frames(track.rate))
   } else {
-    @max_break(track.rate) == 0
+    @max_break_frames(track.rate) == 0
   }
 
   if @rule.value is :bouts(part, at_least, max_break) {

@@ -15,7 +15,7 @@ pub spec fn Condition.verdicts(self, track: Track) -> [Verdict] {
     }
     :after(part, lasting) => {
       reach = frames_within(lasting, track.rate)
-      frames.map(at => aftermath_verdict(part.verdicts(track), track.frames, at, reach))
+      frames.map(at => after_verdict(part.verdicts(track), track.frames, at, reach))
     }
     :opposite(part) => part.verdicts(track).map(each => verdict.opposite(each))
     :both(a, b) => frames.map(at => verdict.both(a.verdicts(track)[at], b.verdicts(track)[at]))
@@ -60,8 +60,12 @@ spec fn position(frames: [Point?], at: Int) -> Point? {
   if 0 <= at < frames.size { frames[at] } else { none }
 }
 
-// Whether the mouse is still is known only at a tracked frame whose span has both ends tracked.
-spec fn unknown_just_without_a_span(frames: [Point?], steps: Int, verdicts: [Verdict]) -> Bool {
+// Stillness is known only at a tracked frame whose interval has both ends tracked.
+spec fn unknown_just_without_an_interval(
+  frames: [Point?],
+  steps: Int,
+  verdicts: [Verdict],
+) -> Bool {
   verdicts.size == frames.size and every at in 0..frames.size {
     (verdicts[at] == :unknown)
       == (frames[at] is none

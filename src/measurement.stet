@@ -28,7 +28,7 @@ pub type Gaps = bridged | end_a_stay(max_break: Size)
 // A mouse that's lost and found in a zone is taken to have stayed there. But it may have run a long
 // way unseen, so two rests are only joined if they'd be one bout even then.
 pub fn gaps_for(condition: Condition, rate: Millihertz) -> Gaps {
-  if condition.uses_speed() { :end_a_stay(condition.max_break(rate)) } else { :bridged }
+  if condition.uses_speed() { :end_a_stay(condition.max_break_frames(rate)) } else { :bridged }
 }
 
 pub fn measure(frames: Frames, verdicts: [Verdict], gaps: Gaps) -> Measurement {
@@ -152,7 +152,7 @@ pub proof fn longest_is_one_sure_bout(condition: Condition, track: Track) {
     longest_stay_is_fullest_bout(
       condition.verdicts(track),
       in_bout,
-      condition.max_break(track.rate),
+      condition.max_break_frames(track.rate),
     )
   }
 }
@@ -228,7 +228,7 @@ pub proof fn lost_tracking_adds_nothing(condition: Condition, damaged: Track, wh
     whole.frames,
     condition.verdicts(damaged),
     condition.verdicts(whole),
-    condition.max_break(whole.rate),
+    condition.max_break_frames(whole.rate),
     whole.frames.size,
   )
 }

@@ -161,7 +161,7 @@ fn Recording.step(self, at: Int) -> Int? {
   step_between(try @positions[at - 1], try @positions[at])
 }
 
-// In micrometers a second. The span grows a step at a time, at each end in turn.
+// In micrometers a second. The interval grows a step at a time, at each end in turn.
 fn Recording.speed(self, at: Int, over: Int) -> F64? {
   steps = (F64(over * @rate.millihertz) / 1_000_000.0).round()
   var first = at - 1, last = at
@@ -411,15 +411,15 @@ test "README's rule for `max_break` carries a bout across a dropout, at any rate
   over: Time,
   lost: DropoutSize,
 ) {
-  span = max((over.milliseconds(rate) * rate.millihertz + 500_000) / 1_000_000, 1)
-  max_break = ((span + lost) * 1_000_000).ceil_div(rate.millihertz)
-  rest = List<Spot?>.filled(span + 1, Spot { x: 0, y: 0 })
+  steps = max((over.milliseconds(rate) * rate.millihertz + 500_000) / 1_000_000, 1)
+  max_break = ((steps + lost) * 1_000_000).ceil_div(rate.millihertz)
+  rest = List<Spot?>.filled(steps + 1, Spot { x: 0, y: 0 })
   track = Recording { rate, positions: rest + List.filled(lost, none) + rest }.track()
   freezing = condition.still(1, over.milliseconds(rate)).bouts(0, max_break)
 
   // Only the frames that are lost, or too near an end of the track to have a speed, are left out.
   totals = measure(track.frames, freezing.judge(track), gaps_for(freezing, track.rate))
-  expect totals.visits.longest == track.frames.size - lost - span
+  expect totals.visits.longest == track.frames.size - lost - steps
 }
 
 test "`after` keeps the inside frames of its part, and of any shorter `lasting`" (

@@ -26,9 +26,9 @@ pub fn step_length(frames: [Point?], at: Size) -> Int? {
   geometry.distance(try frames[at - 1], try frames[at])
 }
 
-// Where the mouse was at each end of that many steps around a tracked frame. If the number is odd,
-// the extra step comes before the frame.
-pub fn span_ends(frames: [Point?], at: Size, steps: Size) -> (Point, Point)? {
+// Where the mouse was at each end of a tracked frame's interval, which is the steps that its speed
+// is taken over. If their number is odd, the extra step comes before the frame.
+pub fn interval_ends(frames: [Point?], at: Size, steps: Size) -> (Point, Point)? {
   require at < frames.size
 
   last = at + steps / 2

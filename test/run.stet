@@ -26,7 +26,7 @@ fn expect_long_totals(edit client: Client, handle: Int, condition: Str, totals: 
   client.expect_reply(`"done"`)
 }
 
-// These would take hours if the work for each frame grew with its span, `max_break` or `lasting`.
+// These would take hours if the work for each frame grew with `over`, `max_break` or `lasting`.
 fn try_the_longest_times(port: net.Port) {
   cases = [
     (`"call":"still","speed":1,"over":200000`, `"inside":3750000,"outside":0,`),

@@ -28,7 +28,7 @@ test "a lost frame doesn't join two rests into a longer one" with scenarios {
   })
 }
 
-test "a speed over a span sees through jitter" with scenarios {
+test "a speed over an interval sees through jitter" with scenarios {
   with_server(() => {
     store("a", upload("m1", along_x("0 1 0 1 0 1")))
     expect draw("a", create("a", "still", `"speed":1`)) == "?....."
@@ -41,7 +41,7 @@ test "a speed over a span sees through jitter" with scenarios {
   })
 }
 
-test "a span is the nearest number of steps, and at least one" with scenarios {
+test "an interval is the nearest number of steps, and at least one" with scenarios {
   with_server(() => {
     store("a", upload("m1", along_x("0 0 0 0 3 6 9"), fps: "2"))
     expect draw("a", create("a", "still", `"speed":2,"over":1.25`)) == "??#...?"
@@ -53,7 +53,7 @@ test "a span is the nearest number of steps, and at least one" with scenarios {
   })
 }
 
-test "only a frame and the ends of its span have to be tracked" with scenarios {
+test "only a frame and the ends of its interval have to be tracked" with scenarios {
   with_server(() => {
     store("a", upload("m1", along_x("0 0 0 0 - 0 0 0 0 0")))
     expect draw("a", create("a", "still", `"speed":1,"over":4`)) == "???#?#?#??"

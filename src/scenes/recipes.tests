@@ -192,8 +192,8 @@ test "README's probe example finds just the freezing that follows the touch" wit
     store("a", upload("m1", jittery_frames(), fps: "30"))
     drawing = draw("a", follow("a", recipe("Freezing after each touch of a probe")))
 
-    // The touch ends at about frame 154, and the walk at 179. Frame 181 is the first whose span has
-    // just one 3 mm step in it, which makes 15 mm/s.
+    // The touch ends at about frame 154, and the walk at 179. Frame 181 is the first whose interval
+    // has just one 3 mm step in it, which makes 15 mm/s.
     touch_end = draw("a", 1).find_last('#') else panic("the mouse walks past the probe")
     expect drawing.find('#') == 181
     expect drawing.find_last('#') == touch_end + 150

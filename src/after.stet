@@ -1,14 +1,15 @@
-// An aftermath: the frames at which a condition holds, and those that follow soon after.
+// The verdicts of an `after`: the frames at which a condition holds, and those that follow soon
+// after.
 import ./geometry { Point }
 import ./track { has_lost_frames }
 import ./verdict { Verdict, is_vaguer }
 
 // Puts a tracked frame inside if it was, or if one of the `reach` frames before it was. Failing
 // that, it's unknown if one of those is, since the condition may have held there unseen.
-pub fn prolong(edit verdicts: [Verdict], frames: [Point?], reach: Size) {
+pub fn judge_after(edit verdicts: [Verdict], frames: [Point?], reach: Size) {
   require verdicts.size == frames.size
   claim every at in 0..verdicts.size {
-    verdicts[at] == aftermath_verdict(old verdicts, frames, at, reach)
+    verdicts[at] == after_verdict(old verdicts, frames, at, reach)
   }
 
   // Each is the first frame that's out of reach of the latest such verdict.
@@ -47,14 +48,9 @@ spec fn is_end_of_reach(
     }
 }
 
-// ## What an aftermath is
+// ## What an `after` is
 
-pub spec fn aftermath_verdict(
-  verdicts: [Verdict],
-  frames: [Point?],
-  at: Int,
-  reach: Int,
-) -> Verdict {
+pub spec fn after_verdict(verdicts: [Verdict], frames: [Point?], at: Int, reach: Int) -> Verdict {
   require 0 <= at < verdicts.size, verdicts.size == frames.size
 
   if frames[at] is none { return :unknown }
@@ -71,8 +67,8 @@ spec fn is_recent(verdict: Verdict, verdicts: [Verdict], at: Int, reach: Int) ->
 
 // ## What follows from that
 
-// Knowing less about some frames can't begin an aftermath, or rule one out.
-pub proof fn aftermath_gets_vaguer(
+// Knowing less about some frames can't put a frame inside an `after`, or outside it.
+pub proof fn after_gets_vaguer(
   damaged: [Point?],
   whole: [Point?],
   vague: [Verdict],
@@ -82,6 +78,6 @@ pub proof fn aftermath_gets_vaguer(
 ) {
   require has_lost_frames(damaged, whole), is_vaguer(vague, clear)
   require 0 <= at < clear.size, clear.size == whole.size
-  claim aftermath_verdict(vague, damaged, at, reach) == :unknown
-    or aftermath_verdict(vague, damaged, at, reach) == aftermath_verdict(clear, whole, at, reach)
+  claim after_verdict(vague, damaged, at, reach) == :unknown
+    or after_verdict(vague, damaged, at, reach) == after_verdict(clear, whole, at, reach)
 }
