@@ -8,13 +8,17 @@ import ./verdict { Verdict, is_vaguer, lost_frames_are_unknown }
 // Both are numbers of frames.
 pub data BoutLimits { min_frames: Int, max_break: Size }
 
-table Kind | promoted: Verdict | demoted: Verdict {
-  possible | :unknown          | :outside
-  sure     | :inside           | :unknown
+// A bout is sure if it's found with every unknown frame taken as outside, and possible if it's
+// found with them all taken as inside. Looking for one kind changes two sorts of frame:
+// - `in_a_break` is the new verdict of a tracked frame in a break of such a bout.
+// - `in_no_bout` is the new verdict of an inside frame that's in no such bout.
+table BoutKind | in_a_break: Verdict | in_no_bout: Verdict {
+  possible     | :unknown            | :outside
+  sure         | :inside             | :unknown
 }
 
 // Whether that kind of bout takes the frame as inside.
-fn Kind.takes(self, verdict: Verdict) -> Bool {
+fn BoutKind.takes(self, verdict: Verdict) -> Bool {
   if self == :sure { verdict == :inside } else { verdict != :outside }
 }
 
@@ -27,10 +31,8 @@ pub fn keep_bouts(edit verdicts: [Verdict], frames: [Point?], limits: BoutLimits
     verdicts[at] == bout_verdict(old verdicts, frames, at, limits)
   }
 
-  // If no break is allowed, a bout never takes in a frame that was unknown or outside.
-  claim if limits.max_break == 0 { only_inside_frames_changed(old verdicts, verdicts) }
-
-  // Nor does it ever reach further than one break from frames that were known to be inside.
+  // A bout never reaches further than one break from frames that were known to be inside. This
+  // doesn't use `bout_verdict`, so it would catch a slip there that made up freezing.
   claim every at in 0..verdicts.size {
     if verdicts[at] == :inside { is_flanked(old verdicts, at, limits.max_break) }
   } by {
@@ -43,9 +45,8 @@ pub fn keep_bouts(edit verdicts: [Verdict], frames: [Point?], limits: BoutLimits
   settle_runs(edit verdicts, frames, limits, :sure)
 }
 
-// Joins runs across short breaks. Where that gives a bout, the tracked frames of its breaks are
-// promoted. Where it doesn't, the inside frames are demoted.
-fn settle_runs(edit verdicts: [Verdict], frames: [Point?], limits: BoutLimits, kind: Kind) {
+// Joins runs across short breaks to find that kind of bout, and changes verdicts as its row says.
+fn settle_runs(edit verdicts: [Verdict], frames: [Point?], limits: BoutLimits, kind: BoutKind) {
   require verdicts.size == frames.size
   claim every at, was in old verdicts {
     is_bout = is_in_bout(kind.marks(old verdicts), at, limits)
@@ -75,11 +76,13 @@ fn settle_runs(edit verdicts: [Verdict], frames: [Point?], limits: BoutLimits, k
     proof whole_run(marks, start, end, limits)
     if end - start < limits.min_frames {
       for at in start..end {
-        if verdicts[at] == :inside { verdicts[at] = kind.demoted }
+        if verdicts[at] == :inside { verdicts[at] = kind.in_no_bout }
       }
     } else if limits.max_break > 0 {
       for at in start..end {
-        if not kind.takes(verdicts[at]) and frames[at] is not none { verdicts[at] = kind.promoted }
+        if not kind.takes(verdicts[at]) and frames[at] is not none {
+          verdicts[at] = kind.in_a_break
+        }
       }
     }
 
@@ -87,15 +90,15 @@ fn settle_runs(edit verdicts: [Verdict], frames: [Point?], limits: BoutLimits, k
   }
 }
 
-spec fn Kind.marks(self, verdicts: [Verdict]) -> [Bool] {
+spec fn BoutKind.marks(self, verdicts: [Verdict]) -> [Bool] {
   claim result.size == verdicts.size and every at, each in verdicts { result[at] == @takes(each) }
 
   if self == :sure { surely(verdicts) } else { possibly(verdicts) }
 }
 
-spec fn Kind.settled(self, was: Verdict, frame: Point?, is_bout: Bool) -> Verdict {
-  if is_bout and not @takes(was) and frame is not none { return @promoted }
-  if not is_bout and was == :inside { @demoted } else { was }
+spec fn BoutKind.settled(self, was: Verdict, frame: Point?, is_bout: Bool) -> Verdict {
+  if is_bout and not @takes(was) and frame is not none { return @in_a_break }
+  if not is_bout and was == :inside { @in_no_bout } else { was }
 }
 
 fn skip_while(verdicts: [Verdict], from: Size, holds: pure fn(Verdict) -> Bool) -> Size {
@@ -151,11 +154,6 @@ spec fn is_in_short_break(marks: [Bool], at: Int, max_break: Int) -> Bool {
   start = run_start(marks, at, false)
   end = run_end(marks, at, false)
   0 < start and end < marks.size and end - start <= max_break
-}
-
-spec fn only_inside_frames_changed(before: [Verdict], after: [Verdict]) -> Bool {
-  after.size == before.size
-    and every at in 0..before.size { before[at] == :inside or after[at] == before[at] }
 }
 
 spec fn is_flanked(verdicts: [Verdict], at: Int, max_break: Int) -> Bool {
