@@ -5,7 +5,7 @@ import tasks
 import ./condition { Condition }
 import ./handles { Handles }
 import ./library { Library }
-import ./measurement { gaps_for, measure }
+import ./measurement { longest_visit_rule, measure }
 import ./memory
 import ./refusal { Refusal }
 import ./replies
@@ -105,7 +105,7 @@ fn post_totals(id: Int, condition: Condition, track: Track) {
       id,
       replies.measured(
         track,
-        measure(track.frames, condition.judge(track), gaps_for(condition, track.rate)),
+        measure(track.frames, condition.judge(track), longest_visit_rule(condition, track.rate)),
       ),
     )
   }
@@ -115,7 +115,7 @@ fn post_totals(id: Int, condition: Condition, track: Track) {
   // A verdict takes one byte.
   measured = compute(
     condition.peak_lists() * track.frames.size,
-    () => measure(track.frames, condition.judge(track), gaps_for(condition, track.rate)),
+    () => measure(track.frames, condition.judge(track), longest_visit_rule(condition, track.rate)),
   )
   post(replies.result(id, replies.measured(track, measured)))
 }

@@ -21,45 +21,56 @@ pub data Visits {
   first_at: Size? = none,
 }
 
-// What ends a stay inside. If gaps are bridged, only an outside frame does. Otherwise it's more
-// than `max_break` frames in a row that aren't inside.
-pub type Gaps = bridged | end_a_stay(max_break: Size)
+// What ends a stay inside: an outside frame, or a break of more than `max_frames` frames in a row
+// that aren't inside, whether they're outside or unknown.
+pub type StayRule = until_outside | until_break(max_frames: Size)
 
 // A mouse that's lost and found in a zone is taken to have stayed there. But it may have run a long
 // way unseen, so two rests are only joined if they'd be one bout even then.
-pub fn gaps_for(condition: Condition, rate: Millihertz) -> Gaps {
-  if condition.uses_speed() { :end_a_stay(condition.max_break_frames(rate)) } else { :bridged }
+pub fn longest_visit_rule(condition: Condition, rate: Millihertz) -> StayRule {
+  if condition.uses_speed() {
+    :until_break(condition.max_break_frames(rate))
+  } else {
+    :until_outside
+  }
 }
 
-pub fn measure(frames: Frames, verdicts: [Verdict], gaps: Gaps) -> Measurement {
+// `rule` only affects the longest visit.
+pub fn measure(frames: Frames, verdicts: [Verdict], rule: StayRule) -> Measurement {
   require verdicts.size == frames.size
+
+  // The exact counts below imply this, but it's the promise that SPEC.md makes.
   claim result.inside + result.outside + result.unknown == frames.size
   claim result.inside == verdicts.count(each => each == :inside)
   claim result.outside == verdicts.count(each => each == :outside)
   claim result.unknown == verdicts.count(each => each == :unknown)
   claim result.distance == distance_before(frames, verdicts, frames.size)
-  claim are_the_visits(verdicts, gaps, result.visits)
-  claim are_plausible(verdicts, result.visits)
+  claim are_the_visits(verdicts, rule, result.visits)
 
   Measurement {
     inside: verdicts.count(each => each == :inside),
     outside: verdicts.count(each => each == :outside),
     unknown: verdicts.count(each => each == :unknown),
-    visits: find_visits(verdicts, gaps),
+    visits: find_visits(verdicts, rule),
     distance: distance_inside(frames, verdicts),
   }
+}
+
+// Shorthand for the claims below, which are about what the real code returns.
+spec fn totals_of(condition: Condition, track: Track) -> Measurement {
+  measure(track.frames, condition.judge(track), longest_visit_rule(condition, track.rate))
 }
 
 // ## Visits
 
 // The inside frames before `end`, counting back to the last one that ends a stay.
-spec fn stay_before(verdicts: [Verdict], end: Int, gaps: Gaps) -> Int {
+spec fn stay_before(verdicts: [Verdict], end: Int, rule: StayRule) -> Int {
   claim result >= 0
 
   if not (1 <= end <= verdicts.size) { return 0 }
-  if gaps is :bridged and verdicts[end - 1] == :outside { return 0 }
-  if gaps is :end_a_stay(max_break) and break_before(verdicts, end) > max_break { return 0 }
-  stay_before(verdicts, end - 1, gaps) + Int(verdicts[end - 1] == :inside)
+  if rule is :until_outside and verdicts[end - 1] == :outside { return 0 }
+  if rule is :until_break(max_frames) and break_before(verdicts, end) > max_frames { return 0 }
+  stay_before(verdicts, end - 1, rule) + Int(verdicts[end - 1] == :inside)
 }
 
 // The frames before `end` since the last one that's inside.
@@ -75,21 +86,22 @@ spec fn break_before(verdicts: [Verdict], end: Int) -> Int {
   break_before(verdicts, end - 1) + 1
 }
 
-// A visit begins at an inside frame that doesn't continue a stay. Gaps are always bridged here, or
-// a flickering tracker would add visits.
+// A visit begins at an inside frame that doesn't continue a stay. Here only an outside frame ends a
+// stay, whatever the rule for `longest_visit`, or a flickering tracker would add visits.
 spec fn visits_before(verdicts: [Verdict], end: Int) -> Int {
   range_list(0, end)
-    .count(at => verdicts.get(at) == :inside and stay_before(verdicts, at, :bridged) == 0)
+    .count(at => verdicts.get(at) == :inside and stay_before(verdicts, at, :until_outside) == 0)
 }
 
-spec fn are_the_visits(verdicts: [Verdict], gaps: Gaps, visits: Visits) -> Bool {
+spec fn are_the_visits(verdicts: [Verdict], rule: StayRule, visits: Visits) -> Bool {
   visits.count == visits_before(verdicts, verdicts.size)
-    and (every end in 0..=verdicts.size { stay_before(verdicts, end, gaps) <= visits.longest })
-    and (any end in 0..=verdicts.size { stay_before(verdicts, end, gaps) == visits.longest })
+    and (every end in 0..=verdicts.size { stay_before(verdicts, end, rule) <= visits.longest })
+    and (any end in 0..=verdicts.size { stay_before(verdicts, end, rule) == visits.longest })
     and visits.first_at == verdicts.find(:inside)
 }
 
-// Each visit needs an inside frame, and each but the first needs the mouse to have left.
+// Each visit needs an inside frame, and each but the first needs the mouse to have left. This
+// doesn't use `stay_before`, so it would catch a slip there that made up visits or time.
 spec fn are_plausible(verdicts: [Verdict], visits: Visits) -> Bool {
   inside = verdicts.count(each => each == :inside)
   (visits.count > 0) == verdicts.has(:inside)
@@ -98,19 +110,19 @@ spec fn are_plausible(verdicts: [Verdict], visits: Visits) -> Bool {
     and visits.longest <= inside
 }
 
-fn find_visits(verdicts: [Verdict], gaps: Gaps) -> Visits {
-  claim are_the_visits(verdicts, gaps, result)
+fn find_visits(verdicts: [Verdict], rule: StayRule) -> Visits {
+  claim are_the_visits(verdicts, rule, result)
   claim are_plausible(verdicts, result)
 
   var visits = Visits { first_at: verdicts.find(:inside) }, is_visiting = false
   var length: Size = 0, break_start: Size = 0
   for at, verdict in verdicts {
-    invariant is_visiting == (stay_before(verdicts, at, :bridged) > 0)
-    invariant length == stay_before(verdicts, at, gaps)
+    invariant is_visiting == (stay_before(verdicts, at, :until_outside) > 0)
+    invariant length == stay_before(verdicts, at, rule)
     invariant at - break_start == break_before(verdicts, at)
     invariant visits.count == visits_before(verdicts, at)
-    invariant every end in 0..=at { stay_before(verdicts, end, gaps) <= visits.longest }
-    invariant any end in 0..=at { stay_before(verdicts, end, gaps) == visits.longest }
+    invariant every end in 0..=at { stay_before(verdicts, end, rule) <= visits.longest }
+    invariant any end in 0..=at { stay_before(verdicts, end, rule) == visits.longest }
     invariant visits.count <= verdicts[..at].count(each => each == :outside) + Int(is_visiting)
     invariant visits.count > 0 or not is_visiting
 
@@ -122,9 +134,9 @@ fn find_visits(verdicts: [Verdict], gaps: Gaps) -> Visits {
       visits.longest = max(visits.longest, length)
     } else {
       if verdict == :outside { is_visiting = false }
-      has_ended = match gaps {
-        :bridged => verdict == :outside
-        :end_a_stay(max_break) => at + 1 - break_start > max_break
+      has_ended = match rule {
+        :until_outside => verdict == :outside
+        :until_break(max_frames) => at + 1 - break_start > max_frames
       }
 
       if has_ended { length = 0 }
@@ -141,10 +153,9 @@ fn find_visits(verdicts: [Verdict], gaps: Gaps) -> Visits {
 pub proof fn longest_is_one_sure_bout(condition: Condition, track: Track) {
   require condition.uses_speed()
   claim if condition.sure_bouts(track) is some(in_bout) {
-    measured = measure(track.frames, condition.judge(track), gaps_for(condition, track.rate))
-    is_fullest_bout(condition.verdicts(track), in_bout, measured.visits.longest)
+    is_fullest_bout(condition.verdicts(track), in_bout, totals_of(condition, track).visits.longest)
   } else {
-    gaps_for(condition, track.rate) == :end_a_stay(0)
+    longest_visit_rule(condition, track.rate) == :until_break(0)
   }
 
   condition.shows_its_bouts(track)
@@ -204,22 +215,9 @@ fn distance_inside(frames: Frames, verdicts: [Verdict]) -> Int {
 // though, if all the frames between two visits are lost.
 pub proof fn lost_tracking_adds_nothing(condition: Condition, damaged: Track, whole: Track) {
   require damaged.rate == whole.rate, has_lost_frames(damaged.frames, whole.frames)
-  claim is_no_more(
-    measure(damaged.frames, condition.judge(damaged), gaps_for(condition, damaged.rate)),
-    measure(whole.frames, condition.judge(whole), gaps_for(condition, whole.rate)),
-  )
-
+  claim is_no_more(totals_of(condition, damaged), totals_of(condition, whole))
   claim if condition.uses_speed() {
-    measure(
-      damaged.frames,
-      condition.judge(damaged),
-      gaps_for(condition, damaged.rate),
-    ).visits.longest
-      <= measure(
-        whole.frames,
-        condition.judge(whole),
-        gaps_for(condition, whole.rate),
-      ).visits.longest
+    totals_of(condition, damaged).visits.longest <= totals_of(condition, whole).visits.longest
   }
 
   condition.gets_vaguer(damaged, whole)
@@ -256,12 +254,13 @@ proof fn totals_shrink(
   claim distance_before(damaged, vague, end) <= distance_before(whole, clear, end)
   claim vague[..end].count(each => each == :inside) <= clear[..end].count(each => each == :inside)
   claim vague[..end].count(each => each == :outside) <= clear[..end].count(each => each == :outside)
-  claim visits_before(vague, end)
-      + Int(stay_before(vague, end, :bridged) == 0 and stay_before(clear, end, :bridged) > 0)
-    <= visits_before(clear, end)
+  claim visits_before(vague, end) + Int(
+    stay_before(vague, end, :until_outside) == 0 and stay_before(clear, end, :until_outside) > 0
+  ) <= visits_before(clear, end)
   claim break_before(vague, end) >= break_before(clear, end)
   claim every at in 0..=end {
-    stay_before(vague, at, :end_a_stay(max_break)) <= stay_before(clear, at, :end_a_stay(max_break))
+    stay_before(vague, at, :until_break(max_break))
+      <= stay_before(clear, at, :until_break(max_break))
   }
 
   if end > 0 {

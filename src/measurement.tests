@@ -1,7 +1,7 @@
 import ./samples { verdicts_of, walk }
 
-fn measured(positions: Str, drawing: Str, gaps: Gaps = :bridged) -> Measurement {
-  measure(walk(positions).frames, verdicts_of(drawing), gaps)
+fn measured(positions: Str, drawing: Str, rule: StayRule = :until_outside) -> Measurement {
+  measure(walk(positions).frames, verdicts_of(drawing), rule)
 }
 
 test "frames, visits and distance" {
@@ -24,12 +24,12 @@ test "two visits count as one if tracking was lost for the whole time between th
 }
 
 test "where gaps end a stay, they still don't add a visit" {
-  expect measured("11?999", "##??##", :end_a_stay(0)).visits
+  expect measured("11?999", "##??##", :until_break(0)).visits
     == Visits { count: 1, longest: 2, first_at: 0 }
 }
 
 test "a gap that's short enough for a break neither ends a stay nor lengthens it" {
-  expect measured("11?111??111", "##??##???##", :end_a_stay(2)).visits
+  expect measured("11?111??111", "##??##???##", :until_break(2)).visits
     == Visits { count: 1, longest: 4, first_at: 0 }
 }
 

@@ -4,7 +4,7 @@ part of measurement
 proof fn longest_stay_is_fullest_bout(verdicts: [Verdict], in_bout: [Bool], max_break: Size) {
   require show_their_bouts(verdicts, in_bout, max_break)
   claim every visits: Visits {
-    if are_the_visits(verdicts, :end_a_stay(max_break), visits) {
+    if are_the_visits(verdicts, :until_break(max_break), visits) {
       is_fullest_bout(verdicts, in_bout, visits.longest)
     }
   } by {
@@ -22,7 +22,7 @@ proof fn counts_agree(verdicts: [Verdict], in_bout: [Bool], max_break: Size, end
   require show_their_bouts(verdicts, in_bout, max_break)
   require 0 <= end <= verdicts.size, end == 0 or verdicts[end - 1] == :inside
   decreases end
-  claim stay_before(verdicts, end, :end_a_stay(max_break)) == bout_before(verdicts, in_bout, end)
+  claim stay_before(verdicts, end, :until_break(max_break)) == bout_before(verdicts, in_bout, end)
 
   if end == 0 { return }
   start = end - 1 - break_before(verdicts, end - 1)
@@ -41,9 +41,9 @@ proof fn counts_across_break(
   require 0 <= start <= end <= verdicts.size, in_bout.size == verdicts.size
   require break_before(verdicts, end) == end - start
   decreases end
-  claim stay_before(verdicts, end, :end_a_stay(max_break))
+  claim stay_before(verdicts, end, :until_break(max_break))
     == if end - start <= max_break {
-      stay_before(verdicts, start, :end_a_stay(max_break))
+      stay_before(verdicts, start, :until_break(max_break))
     } else {
       0
     }

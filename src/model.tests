@@ -4,7 +4,7 @@
 import math { tau }
 import ./condition { Condition }
 import ./geometry { Coordinate, Point }
-import ./measurement { Measurement, Visits, gaps_for, measure }
+import ./measurement { Measurement, Visits, longest_visit_rule, measure }
 import ./track { Track }
 import ./verdict { Verdict }
 import ./zone
@@ -303,7 +303,7 @@ fn expect_agreement(question: Question, recording: Recording) {
   verdicts = built.judge(track)
   answers = question.answers(recording.rate, recording)
   expect verdicts.map(as_answer) == answers
-  expect measure(track.frames, verdicts, gaps_for(built, track.rate))
+  expect measure(track.frames, verdicts, longest_visit_rule(built, track.rate))
     == totals(question, recording.rate, recording, answers)
 }
 
@@ -378,8 +378,8 @@ test "losing a frame can only make answers unknown, and never adds to a total" (
     after = built.judge(damaged)
     for at, verdict in after { expect verdict == :unknown or verdict == before[at] }
 
-    more = measure(whole.frames, before, gaps_for(built, whole.rate))
-    less = measure(damaged.frames, after, gaps_for(built, whole.rate))
+    more = measure(whole.frames, before, longest_visit_rule(built, whole.rate))
+    less = measure(damaged.frames, after, longest_visit_rule(built, whole.rate))
     expect less.distance <= more.distance
     expect less.visits.count <= more.visits.count
     expect less.visits.longest <= more.visits.longest or not question.asks_speed()
@@ -418,7 +418,7 @@ test "README's rule for `max_break` carries a bout across a dropout, at any rate
   freezing = condition.still(1, over.milliseconds(rate)).bouts(0, max_break)
 
   // Only the frames that are lost, or too near an end of the track to have a speed, are left out.
-  totals = measure(track.frames, freezing.judge(track), gaps_for(freezing, track.rate))
+  totals = measure(track.frames, freezing.judge(track), longest_visit_rule(freezing, track.rate))
   expect totals.visits.longest == track.frames.size - lost - steps
 }
 
