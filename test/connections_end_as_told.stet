@@ -2,7 +2,7 @@
 // connections by, and can't close just one side.
 import net
 import tasks
-import ./harness { Client, with_server }
+import ./harness { Client, upload, with_server }
 
 const list_groups = `"call":"groups"`
 
@@ -40,7 +40,7 @@ fn connect_once_there_is_room(port: net.Port) -> Client {
 fn close_within_a_line(port: net.Port) {
   var client = Client.new(port), other = Client.new(port)
   client.send(`"call":"still","speed":1`)
-  client.socket.add(`{"id":2,"call":"upload","group":"new","animal":"m1","fps":1,"frames":[[0,0]]}`)
+  client.socket.add("\{\"id\":2,{upload("new", "m1", "[0,0]")}}")
   _ = Net.shutdown(client.socket)
   client.expect_reply(`{"id":1,"done":{"handle":1}}`)
   client.expect_closed()

@@ -3,7 +3,9 @@
 import net
 import random
 import tasks
-import ./harness { Client, expect_done_or_no_room, longest_track, piece_size, with_server }
+import ./harness {
+  Client, expect_done_or_no_room, longest_track, piece_size, polygon, repeated, upload, with_server,
+}
 
 // What a tool in the crowd does, and then stops reading.
 type Load = long_spans | shorter_spans | heavy_totals | many_measurements | unfinished_line
@@ -11,15 +13,12 @@ type Load = long_spans | shorter_spans | heavy_totals | many_measurements | unfi
 // Makes handle 1, and handle 2 from it.
 fn join_crowd(port: net.Port, load: Load) -> Client {
   var client = Client.new(port)
-  corners = List.filled(if load == :heavy_totals { 100 } else { 3 }, "[0,0]").join(",")
-  client.send("\"call\":\"polygon\",\"corners\":[{corners}]")
-  client.expect_reply(`"handle":1`)
-  client.send(`"call":"all","of":[1,1,1]`)
-  client.expect_reply(`"handle":2`)
+  client.create(1, polygon(if load == :heavy_totals { 100 } else { 3 }))
+  client.create(2, `"call":"all","of":[1,1,1]`)
   client
 }
 
-fn crowd(client: Client, load: Load) {
+fn begin_load(client: Client, load: Load) {
   (count, query) = match load {
     :long_spans => (4, `"call":"spans","of":1,"group":"long"`)
     :shorter_spans => (4, `"call":"spans","of":1,"group":"shorter"`)
@@ -31,16 +30,16 @@ fn crowd(client: Client, load: Load) {
   for id in 0..count { client.send(query, id) }
 }
 
-fn repeated(item: Str) -> Text { List.filled(1_048_000 / (item.size + 1), item).join(",") }
+// How many of them fill a line.
+fn most_in_a_line(item: Str) -> Size { 1_048_000 / (item.size + 1) }
 
 // Each is as long as a line may be, and is refused in some other way if there's room to read it.
 fn send_the_longest_lines(edit client: Client) {
-  upload = `"call":"upload","group":"long","animal":"m1","fps":25,`
   lines = [
-    ("{upload}\"frames\":[{repeated("null")}]", "track_exists"),
-    ("{upload}\"frames\":[{repeated("[0,0]")}]", "track_exists"),
-    ("\"call\":\"polygon\",\"corners\":[{repeated("[0,0]")}]", "too_complex"),
-    ("\"call\":\"all\",\"of\":[{repeated("9")}]", "no_such_handle"),
+    (upload("long", "m1", repeated("null", most_in_a_line("null"))), "track_exists"),
+    (upload("long", "m1", repeated("[0,0]", most_in_a_line("[0,0]"))), "track_exists"),
+    (polygon(most_in_a_line("[0,0]")), "too_complex"),
+    ("\"call\":\"all\",\"of\":[{repeated("9", most_in_a_line("9"))}]", "no_such_handle"),
   ]
   for id, (fields, error) in lines {
     client.send(fields, id)
@@ -56,7 +55,7 @@ fn send_the_longest_lines(edit client: Client) {
 // Stores short tracks until one is refused, and returns their number.
 fn fill_to_the_brim(edit client: Client) -> Int {
   var count = 0
-  while client.upload("filler", 400_000, "m{count}").contains(`"stored":true`) { count += 1 }
+  while client.try_to_store("filler", 400_000, "m{count}").contains(`"stored":true`) { count += 1 }
   count
 }
 
@@ -70,7 +69,7 @@ fn write_in_a_crowd(port: net.Port, loads: [Load], is_full: Bool) {
 
   fillers = if is_full { fill_to_the_brim(edit writer) } else { 0 }
 
-  for at, load in loads { crowd(readers[at], load) }
+  for at, load in loads { begin_load(readers[at], load) }
   _ = tasks.sleep(1s)
   send_the_longest_lines(edit writer)
   for piece in 20..39 {
@@ -91,10 +90,7 @@ fn write_in_a_crowd(port: net.Port, loads: [Load], is_full: Bool) {
     net.reset(reader.socket)
   }
 
-  for filler in 0..fillers {
-    writer.send(`"call":"remove","group":"filler",` + "\"animal\":\"m{filler}\"")
-    writer.expect_reply(`"done"`)
-  }
+  for filler in 0..fillers { writer.remove("filler", "m{filler}") }
 }
 
 fn write_in_every_crowd(port: net.Port) {
@@ -102,8 +98,7 @@ fn write_in_every_crowd(port: net.Port) {
   lab.store("long", longest_track)
   lab.store("shorter", longest_track / 5)
   for number in 0..1000 {
-    animal = "m".repeat(90) + "{number}"
-    lab.send(`"call":"upload","group":"many","fps":1,"frames":[],` + "\"animal\":\"{animal}\"")
+    lab.send(upload("many", "m".repeat(90) + "{number}", frames: ""))
     lab.expect_reply(`"stored":true`)
   }
 

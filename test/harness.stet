@@ -23,6 +23,24 @@ pub fn with_server<E>(memory: Setting, grace: Duration = 15s, script: fn(net.Por
   if exec.stop(server, :term, grace) is not :exited(0) { panic("the server didn't stop cleanly") }
 }
 
+// ## The fields of common requests
+
+pub fn circle(radius: Int) -> Text { "\"call\":\"circle\",\"center\":[0,0],\"radius\":{radius}" }
+
+// Its corners are all at one spot, since only their number matters.
+pub fn polygon(corner_count: Size, spot: Str = "[0,0]") -> Text {
+  "\"call\":\"polygon\",\"corners\":[{repeated(spot, corner_count)}]"
+}
+
+// `frames` has no brackets around it.
+pub fn upload(group: Str, animal: Str, frames: Str) -> Text {
+  "\"call\":\"upload\",\"group\":\"{group}\",\"animal\":\"{animal}\",\"fps\":25,\"frames\":[{frames}]"
+}
+
+pub fn repeated(item: Str, count: Size) -> Text { List.filled(count, item).join(",") }
+
+// ## Sending and receiving
+
 pub unique type Client { pub socket: net.Conn, lines: streams.LineReader }
 
 pub fn Client.new(port: net.Port) -> Client {
@@ -54,6 +72,8 @@ pub fn expect_done_or_no_room(reply: Str) {
   if not (reply.contains(`"done"`) or reply.contains(`"out_of_memory"`)) { panic("got {reply}") }
 }
 
+// ## Tracks
+
 // Uploads part of a mouse that steps 5 mm, is lost for a frame and starts again.
 pub fn Client.upload_piece(
   edit self,
@@ -62,17 +82,13 @@ pub fn Client.upload_piece(
   frame_count: Int,
   animal: Str = "m1",
 ) -> Text {
-  frames = List.filled(piece_size / 4, "[0,0],[0,0],[3,4],null").join(",")
-  @send(
-    `"call":"upload","fps":25,`
-      + "\"animal\":\"{animal}\","
-      + "\"group\":\"{group}\",\"start\":{start},\"frame_count\":{frame_count},\"frames\":[{frames}]"
-  )
+  frames = repeated("[0,0],[0,0],[3,4],null", piece_size / 4)
+  @send(upload(group, animal, frames) + ",\"start\":{start},\"frame_count\":{frame_count}")
   @receive()
 }
 
 // Returns the last reply.
-pub fn Client.upload(edit self, group: Str, frame_count: Int, animal: Str = "m1") -> Text {
+pub fn Client.try_to_store(edit self, group: Str, frame_count: Int, animal: Str = "m1") -> Text {
   var reply = ""
   for start in 0..frame_count by piece_size {
     reply = @upload_piece(group, start, frame_count, animal)
@@ -83,19 +99,27 @@ pub fn Client.upload(edit self, group: Str, frame_count: Int, animal: Str = "m1"
 }
 
 pub fn Client.store(edit self, group: Str, frame_count: Int, animal: Str = "m1") {
-  reply = @upload(group, frame_count, animal)
+  reply = @try_to_store(group, frame_count, animal)
   if not reply.contains(`"stored":true`) { panic("{group} wasn't stored: {reply}") }
 }
 
-pub fn Client.create_circle(edit self) {
-  @send(`"call":"circle","center":[0,0],"radius":5`)
-  @expect_reply(`"handle":1`)
+pub fn Client.remove(edit self, group: Str, animal: Str = "m1") {
+  @send("\"call\":\"remove\",\"group\":\"{group}\",\"animal\":\"{animal}\"")
+  @expect_reply(`"done"`)
 }
 
+// ## Handles
+
+// Makes a condition, which has to get that handle.
+pub fn Client.create(edit self, handle: Int, condition: Str) {
+  @send(condition)
+  @expect_reply("\"handle\":{handle}}")
+}
+
+// Has a handle for `expect_handle_kept` to check.
 pub fn Client.with_circle(port: net.Port) -> Client {
   var client = Client.new(port)
-  client.send(`"call":"circle","center":[0,0],"radius":1`)
-  client.expect_reply(`"handle":1`)
+  client.create(1, circle(radius: 1))
   client
 }
 

@@ -3,15 +3,12 @@
 import json
 import net
 import tasks
-import ./harness { Client, with_server }
+import ./harness { Client, longest_track, polygon, with_server }
 
 // Makes handle 2, which takes longer to judge the more corners it has.
 fn create_wall(edit client: Client, corner_count: Size) {
-  corners = List.filled(corner_count, "[100,100]").join(",")
-  client.send("\"call\":\"polygon\",\"corners\":[{corners}]")
-  client.expect_reply(`"handle":1`)
-  client.send(`"call":"near_wall","of":1,"within":1`)
-  client.expect_reply(`"handle":2`)
+  client.create(1, polygon(corner_count, spot: "[100,100]"))
+  client.create(2, `"call":"near_wall","of":1,"within":1`)
 }
 
 // Asks for minutes of work, none of which has a result for many seconds.
@@ -54,7 +51,7 @@ fn stay_and_listen(edit client: Client) {
 fn main() {
   with_server("2G", grace: 7s, port => {
     var lab = Client.new(port)
-    lab.store("long", harness.longest_track)
+    lab.store("long", longest_track)
     stay_and_listen(edit lab)
     for exit in Exit.all {
       for call in ["measure", "spans"] { leave(port, call, exit) }

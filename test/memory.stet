@@ -2,7 +2,7 @@
 // has to be answered, and a client panics if its connection is closed.
 import net
 import random
-import ./harness { Client, expect_done_or_no_room, longest_track, piece_size, with_server }
+import ./harness { Client, expect_done_or_no_room, longest_track, piece_size, polygon, with_server }
 
 // Each of these would fit alone. Their pieces take turns.
 fn upload_together(port: net.Port) {
@@ -37,16 +37,16 @@ fn Tool.send_piece(edit self) -> Bool {
 
 // They take about 4 MB.
 fn create_polygons(edit client: Client) {
-  corners = List.filled(1000, "[0,0]").join(",")
+  condition = polygon(1000)
   for _ in 0..500 {
-    client.send("\"call\":\"polygon\",\"corners\":[{corners}]")
+    client.send(condition)
     expect_done_or_no_room(client.receive())
   }
 }
 
 // Tools upload tracks of any size, abandon them, make handles and leave, in a drawn order.
 // Returns the groups that were stored.
-fn crowd(port: net.Port, seed: Int) -> List<Text> {
+fn act_at_random(port: net.Port, seed: Int) -> List<Text> {
   var rng = random.new(seed), stored = List<Text>()
   var tools = List.filled_by(8, _ => Tool { client: Client.new(port) })
   for step in 0..400 {
@@ -71,21 +71,16 @@ fn crowd(port: net.Port, seed: Int) -> List<Text> {
 }
 
 // However the uploads ended, all of their room is given back.
-fn crowd_and_clear(port: net.Port, seed: Int) {
+fn expect_room_given_back(port: net.Port, seed: Int) {
   var client = Client.new(port)
-  for group in crowd(port, seed) { remove(edit client, group) }
+  for group in act_at_random(port, seed) { client.remove(group) }
   client.store("largest", largest_fit)
-  remove(edit client, "largest")
-}
-
-fn remove(edit client: Client, group: Str) {
-  client.send(`"call":"remove","animal":"m1",` + "\"group\":\"{group}\"")
-  client.expect_reply(`"done"`)
+  client.remove("largest")
 }
 
 fn main() {
   with_server(crowded_memory, port => {
-    for seed in 0..2 { crowd_and_clear(port, seed) }
+    for seed in 0..2 { expect_room_given_back(port, seed) }
   })
 
   with_server("500M", upload_together)

@@ -2,7 +2,7 @@
 // panics if its connection is closed.
 import net
 import tasks
-import ./harness { Client, expect_done_or_no_room, longest_track, with_server }
+import ./harness { Client, expect_done_or_no_room, longest_track, repeated, upload, with_server }
 
 fn read_spans_slowly(edit client: Client) {
   for id in 2..=5 { client.send(`"call":"spans","of":1,"group":"long"`, id) }
@@ -13,10 +13,7 @@ fn read_spans_slowly(edit client: Client) {
 }
 
 fn upload_in_one_line(edit client: Client, number: Int) {
-  frames = List.filled(100_000, "[123,200]").join(",")
-  client.send(
-    `"call":"upload","group":"new","fps":25,` + "\"animal\":\"m{number}\",\"frames\":[{frames}]"
-  )
+  client.send(upload("new", "m{number}", repeated("[123,200]", 100_000)))
   expect_done_or_no_room(client.receive())
   client.expect_handle_kept()
 }

@@ -1,11 +1,11 @@
 // Tries the built server on real sockets, with the longest track, many clients and a memory limit.
 import net
-import ./harness { Client, longest_track, piece_size, with_server }
+import ./harness { Client, circle, longest_track, piece_size, with_server }
 
 fn measure_the_longest_track(port: net.Port) {
   var client = Client.new(port)
   client.store("long", longest_track)
-  client.create_circle()
+  client.create(1, circle(radius: 5))
   client.send(`"call":"measure","of":1,"group":"long"`)
   client.expect_reply(
     `"inside":7500000,"outside":0,"unknown":2500000,"seconds":300000.000,"distance":12500000.000`
@@ -19,8 +19,7 @@ fn measure_the_longest_track(port: net.Port) {
 }
 
 fn expect_long_totals(edit client: Client, handle: Int, condition: Str, totals: Str) {
-  client.send(condition)
-  client.expect_reply("\"handle\":{handle}")
+  client.create(handle, condition)
   client.send("\"of\":{handle}," + `"call":"measure","group":"long"`)
   client.expect_reply(totals)
   client.expect_reply(`"done"`)
@@ -50,7 +49,7 @@ fn serve_many_clients(port: net.Port) {
   var clients = List.filled_by(50, _ => Client.new(port))
   clients[0].store("short", piece_size)
   for edit client in clients {
-    client.create_circle()
+    client.create(1, circle(radius: 5))
     client.send(`"call":"measure","of":1,"group":"short"`)
     _ = Net.shutdown(client.socket)
   }
@@ -65,8 +64,8 @@ fn serve_many_clients(port: net.Port) {
 fn fill_the_memory(port: net.Port) {
   var client = Client.new(port)
   for number in 0..5 {
-    reply = client.upload("filler{number}", longest_track)
-    if reply.contains(`"out_of_memory"`) { return client.create_circle() }
+    reply = client.try_to_store("filler{number}", longest_track)
+    if reply.contains(`"out_of_memory"`) { return client.create(1, circle(radius: 5)) }
   }
 
   panic("more tracks were stored than fit")
