@@ -1,5 +1,5 @@
-// Has several tools compete for the built server's memory. Some may be refused, but each request
-// has to be answered, and a client panics if its connection is closed.
+// Checks that uploads which compete for too little memory are each answered, that one of them gets
+// through, and that their room is given back. A client panics if its connection is closed.
 import net
 import random
 import ./harness { Client, expect_done_or_no_room, longest_track, piece_size, polygon, with_server }

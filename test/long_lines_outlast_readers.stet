@@ -1,5 +1,5 @@
-// Uploads tracks in one line each, while other tools read the spans of the longest tracks. A client
-// panics if its connection is closed.
+// Checks that a track that's sent in one long line is answered, and its tool keeps its handles,
+// while others read the spans of the longest tracks. A client panics if its connection is closed.
 import net
 import tasks
 import ./harness { Client, expect_done_or_no_room, longest_track, repeated, upload, with_server }

@@ -1,4 +1,5 @@
-// Tries the built server on real sockets, with the longest track, many clients and a memory limit.
+// Checks that the built server measures the longest track, with the longest times, serves many
+// clients at once, and refuses a track that doesn't fit.
 import net
 import ./harness { Client, circle, longest_track, piece_size, with_server }
 
