@@ -1,8 +1,9 @@
-// Follows the recipes for freezing, as README.md shows them.
+// Follows README.md's example and its recipes for freezing, as it shows them.
 import json
 import random
 import server/scenarios { close }
 import /src/main { with_server }
+import /src/refusal { Goodbye, Refusal }
 import ./client {
   along_x, create, decimal, draw, error_of, expect_totals, measure, request, send_all, store,
   upload,
@@ -12,7 +13,7 @@ import ./client {
 
 const readme: [u8] = embed "../../README.md"
 
-// The requests that README.md shows under a heading.
+// The lines of JSON that README.md shows under a heading.
 fn recipe(heading: Str) -> List<Text> {
   section = readme.utf8_lossy().cut_text("\n## {heading}\n").1 else panic("README has no {heading}")
   shown = section.cut_text("\n## ").0.lines().filter(line => line.starts_with(`    {"id"`))
@@ -70,6 +71,21 @@ fn upload_stays(connection: Str, stays: Stays) -> Text {
   xs = stays.map(stay => (stay.x.map(x => "{x} ") else "- ").repeat(stay.frames))
   store(connection, upload("m1", along_x("434 ".repeat(70) + xs.join("")), fps: "30"))
   draw(connection, follow(connection, recipe("Scoring freezing")))
+}
+
+// ## The example and the errors
+
+test "the example gets the replies that are shown" with scenarios {
+  lines = recipe("An example: still while near the wall")
+  (requests, replies) = (lines[..6], lines[6..])
+  with_server(() => { expect send_all("a", requests) == replies })
+}
+
+test "every error is listed, with whether it closes the connection" {
+  errors = readme.utf8_lossy().cut_text("\n### Errors\n").1 else panic("README has no errors")
+  (kept, closed) = errors.cut_text("\n### ").0.cut_text("close the connection")
+  for refusal in Refusal.all { expect kept.contains("`{refusal.name}`") }
+  for goodbye in Goodbye.all { expect closed?.contains("`{goodbye.name}`") == true }
 }
 
 // ## Scoring freezing
